@@ -1,0 +1,87 @@
+// These tests run the real main on a simulated network, disk and clock. The date is 2027-03-01.
+import tasks
+import server/scenarios { checkpoint, power_loss, send_sigterm, set_disk_fault, start, write_bytes }
+
+with scenarios
+
+fn with_server(scenario: fn()) {
+  scenarios.run(main, settings: ["--listen", "127.0.0.1:8090"], scenario)
+}
+
+// Sends a line on the named connection, which stays open, and returns the reply. That's empty if
+// none comes within two seconds.
+fn send(connection: Str, line: Str) -> Text {
+  write_bytes(connection, "{line}\n", 2s).bytes().utf8_lossy().trim_end()
+}
+
+// Sends a line, and returns the reply without its details, as in "OK 1 simple queued".
+fn ask(connection: Str, line: Str) -> Text { brief(send(connection, line)) }
+
+fn brief(reply: Str) -> Text { reply.cut_text(" received=").0 }
+
+test "a clerk enters a request, and anyone can look it up" {
+  with_server(() => {
+    details = "received=2027-02-01 perfected=2027-02-03 pages=40 offices=1 subject=Café permits"
+    expect send("clerk", "ENTER 2027-02-01 2027-02-03 40 1 Café permits")
+      == "OK 1 simple queued {details}"
+    expect send("other", "SHOW 1") == "OK 1 simple queued {details}"
+    expect ask("clerk", "ENTER 2027-02-01 - 101 0 Emails") == "OK 2 complex incomplete"
+    expect ask("clerk", "ENTER 2027-02-02 2027-02-01 1 0 Maps") == "ERR early"
+    expect ask("other", "SHOW 3") == "ERR missing"
+  })
+}
+
+test "today is the date in the server's time zone" {
+  scenarios.run(main, settings: ["--listen", "127.0.0.1:8090", "TZ=HST10"], () => {
+    expect ask("clerk", "ENTER 2027-03-01 - 1 0 Maps") == "ERR future"
+    expect ask("clerk", "ENTER 2027-02-28 - 1 0 Maps") == "OK 1 simple incomplete"
+  })
+}
+
+test "a line that isn't a command, or is too long, closes the connection" {
+  with_server(() => {
+    (line, error) = each(("HELLO", "unknown"), ("SHOW {"1".repeat(5_000)}", "long"))
+    reply = write_bytes("stranger", "{line}\nENTER 2027-02-01 - 1 0 Maps\n", 1s)
+    expect reply.bytes() == "ERR {error}\n"
+    expect reply.is_closed()
+    expect ask("clerk", "SHOW 1") == "ERR missing"
+  })
+}
+
+test "clerks who enter requests at once each get a different number" {
+  with_server(() => {
+    replies = simulate(
+      only: [],
+      () => tasks.map_index(3, i => ask("clerk-{i}", "ENTER 2027-02-01 - 1 0 Maps")),
+    )
+    expect replies.sorted() == List.filled_by(3, i => "OK {i + 1} simple incomplete")
+  })
+}
+
+test "requests outlast a shutdown and a power failure" {
+  with_server(() => {
+    first = send("a", "ENTER 2027-02-01 2027-02-03 40 2 Permits")
+    since = checkpoint()
+    send_sigterm()
+    expect since.exit_codes() == [0]
+
+    start([])
+    second = send("b", "ENTER 2027-02-01 - 1 0 Maps")
+    expect brief(second) == "OK 2 simple incomplete"
+    power_loss()
+
+    start([])
+    expect send("c", "SHOW 1") == first
+    expect send("c", "SHOW 2") == second
+  })
+}
+
+test "a request that can't be saved is refused, and lookups go on" {
+  with_server(() => {
+    expect ask("clerk", "ENTER 2027-02-01 - 1 0 Maps") == "OK 1 simple incomplete"
+    set_disk_fault(:full)
+    expect ask("clerk", "ENTER 2027-02-01 - 1 0 Deeds") == "ERR unavailable"
+    expect ask("clerk", "SHOW 1") == "OK 1 simple incomplete"
+    expect ask("clerk", "SHOW 2") == "ERR missing"
+  })
+}

@@ -1,0 +1,67 @@
+// Parses a client's lines, and words the replies. README.md describes the protocol.
+must only panic explicitly
+
+import time { Date }
+import ./request { Count, Intake, Number, Request, Subject }
+
+pub type Message = enter(Intake) | show(Number)
+
+pub type BadLine =
+  | unknown  // It isn't a command.
+  | syntax   // An argument is missing, extra or malformed.
+  | future   // A date is after today.
+
+pub fn parse(line: [u8], today: Date) -> Message fails BadLine {
+  words = line.words().list()
+  [verb, ..] = words else fail BadLine.unknown
+  arguments = words[1..]
+  match verb.utf8() else fail BadLine.unknown {
+    "ENTER" => :enter(parse_intake(arguments, today))
+    "SHOW" => :show(parse_number(only(arguments)))
+    else => fail BadLine.unknown
+  }
+}
+
+fn only(arguments: [[u8]]) -> [u8] {
+  [argument] = arguments else fail BadLine.syntax
+  argument
+}
+
+fn parse_intake(arguments: [[u8]], today: Date) -> Intake {
+  [received, perfected, pages, offices, ..] = arguments else fail BadLine.syntax
+  Intake {
+    received: parse_date(received, today),
+    perfected: if perfected == "-" { none } else { parse_date(perfected, today) },
+    pages: parse_count(pages),
+    offices: parse_count(offices),
+    subject: parse_subject(arguments[4..]),
+  }
+}
+
+fn parse_subject(words: [[u8]]) -> Subject {
+  text = words.join(" ").into_text() else fail BadLine.syntax
+  Subject.of(text) else fail BadLine.syntax
+}
+
+// A mistyped year mustn't send a request to the back of its queue for decades.
+fn parse_date(word: [u8], today: Date) -> Date {
+  claim if succeeds { result <= today }
+
+  date = Date.parse(word) else fail BadLine.syntax
+  if date > today { fail BadLine.future }
+  date
+}
+
+fn parse_count(word: [u8]) -> Count { word.parse_digits(10) else fail BadLine.syntax }
+
+fn parse_number(word: [u8]) -> Number { Number.of(parse_count(word)) else fail BadLine.syntax }
+
+// The subject comes last, since it may have spaces.
+pub fn describe(request: Request) -> Text {
+  perfected: Text = if request.perfected is some(date) { "{date}" } else { "-" }
+  [
+    "{request.number} {request.track().name} {request.stage.name}",
+    "received={request.received} perfected={perfected}",
+    "pages={request.pages} offices={request.offices} subject={request.subject}",
+  ].join(" ")
+}

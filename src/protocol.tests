@@ -1,0 +1,34 @@
+const today = Date { year: 2027, month: 3, day: 1 }
+
+test "a malformed argument is a syntax error" {
+  line = each(
+    "SHOW",
+    "SHOW 1 2",
+    "SHOW -1",
+    "SHOW 99999999999999999999",
+    "ENTER 2027-02-01 - 1 0",
+    "ENTER 2027-02-30 - 1 0 Maps",
+    "ENTER - - 1 0 Maps",
+    "ENTER 2027-02-01 - -1 0 Maps",
+    "ENTER 2027-02-01 - 1 x Maps",
+    "ENTER 2027-02-01 - 1 0 \u{1b}[2J",
+  )
+  expect parse(line, today) fails :syntax
+}
+
+test "a subject has to be UTF-8" {
+  expect parse(concat(["ENTER 2027-02-01 - 1 0 ", [0xff]]), today) fails :syntax
+}
+
+test "a date may be today, but no later" {
+  expect parse("ENTER 2027-03-01 2027-03-01 1 0 Maps", today) is :enter(_)
+  expect parse("ENTER 2027-03-02 - 1 0 Maps", today) fails :future
+  expect parse("ENTER 2027-03-01 2072-03-01 1 0 Maps", today) fails :future
+}
+
+test "the words of a subject are joined by single spaces" {
+  expect parse("ENTER 2027-03-01 - 1 0  Old \t maps\r", today) is :enter(intake)
+    and intake.subject == "Old maps"
+}
+
+expect parse(each("", "show 1", "GET / HTTP/1.1"), today) fails :unknown

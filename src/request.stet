@@ -1,0 +1,42 @@
+// One request for public records, and the track that it belongs to.
+must not panic
+
+import time { Date }
+
+// A request within both of these limits is simple.
+const max_simple_pages = 100
+const max_simple_offices = 1
+
+pub type Track = simple | complex
+
+pub type Number = Size  // Requests are numbered from 1, in the order they're entered.
+pub type Count = Int where it >= 0
+
+// Caseworkers read a subject in a terminal, so it can't hold control characters.
+pub type Subject = Text where is_subject(it)
+
+pub type Stage = incomplete | queued
+
+// What a clerk supplies to enter a request.
+pub data Intake { received: Date, perfected: Date?, pages: Count, offices: Count, subject: Subject }
+
+pub data Request {
+  number: Number,
+  received: Date,
+  perfected: Date?,
+  pages: Count,
+  offices: Count,
+  subject: Subject,
+  stage: Stage,
+} where (perfected is none) == (stage is :incomplete), (perfected else received) >= received
+
+fn is_subject(text: Str) -> Bool {
+  not text.is_empty() and not text.chars.any(char => char.is_unsafe_to_print())
+}
+
+pub fn Request.track(self) -> Track {
+  // The track depends on the pages and the offices, and on nothing else.
+  claim (result is :simple) == (@pages <= 100 and @offices <= 1)
+
+  if @pages > max_simple_pages or @offices > max_simple_offices { :complex } else { :simple }
+}

@@ -1,0 +1,49 @@
+// The state that's saved, and the commands and queries that reach it. A restart runs the logged
+// commands again, so nothing here may depend on the clock or on a connection. A panic here would
+// end the whole server.
+must only panic explicitly
+
+import bytes { Bytes }
+import server/state_machine
+import ./office { Office, Refusal }
+import ./request { Intake, Number, Request }
+
+pub type State { office: Office = Office() }
+
+pub type Command = enter(Intake)
+pub Command is Bytes
+
+pub type Query = request(Number)
+pub type Finding = request(Request?)
+
+pub type Row = request(Request)
+pub Row is Bytes
+
+pub State is state_machine.InRows {
+  Row = Row
+
+  fn each_row(self, save: fn(take Row)) {
+    for _, request in @office.requests { save(:request(request)) }
+  }
+
+  fn restore(edit self, row: Row) {
+    match row {
+      :request(request) => @office.restore(request)
+    }
+  }
+}
+
+pub fn State.new() -> State { State {} }
+
+// Returns the request that the command changed, as it now is.
+pub fn State.execute(edit self, command: Command) -> Request fails Refusal {
+  match command {
+    :enter(intake) => @office.enter(intake)
+  }
+}
+
+pub fn State.look_up(self, query: Query) -> Finding {
+  match query {
+    :request(number) => :request(@office.requests.get(number))
+  }
+}

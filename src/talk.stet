@@ -1,0 +1,61 @@
+// Handles one connection: it reads each line, carries it out, and sends one line in reply.
+import error
+import net
+import tasks
+import time { Date }
+import zone { Zone }
+import server/listener
+import ./engine
+import ./office { Refusal }
+import ./protocol { BadLine }
+import ./request { Request }
+
+const max_line_size = 4_096
+
+pub const options: listener.Options = listener.Options {
+  idle_timeout: 30m,
+  read_timeout: 1m,
+  shutdown_timeout: 4s,
+  files_per_connection: 0,
+  limits: tasks.Limits { cpu: :per_slice(10s), memory: 1 << 20 },
+}
+
+pub fn handle_connection(edit connection: listener.Connection, time_zone: Zone) {
+  loop {
+    connection.mark_idle()  // A shutdown doesn't wait for a connection that is between requests.
+    line = connection.read_line(max_line_size)
+    reply = respond(line, time_zone.to_local(Clock.now()).date) catch e {
+      match e {
+        // The client may be speaking another protocol, so its later lines mustn't run as commands.
+        BadLine(:unknown) => return connection.send("ERR unknown\n")
+        BadLine(reason) => "ERR {reason.name}"
+        Refusal(reason) => "ERR {reason.name}"
+        error.Error(failure) => {
+          Log.line("the saved state is unavailable: {failure}")
+          if not failure.had_no_effect() { return connection.send("ERR unconfirmed\n") }
+          "ERR unavailable"
+        }
+      }
+    }
+
+    connection.send("{reply}\n")
+  }
+}
+
+fn respond(line: [u8], today: Date) -> Text {
+  match protocol.parse(line, today) {
+    :enter(intake) => confirm(engine.execute(:enter(intake)))
+    :show(number) => confirm(engine.find_request(number))
+  }
+}
+
+fn confirm(request: Request) -> Text { "OK {protocol.describe(request)}" }
+
+// The listener calls this when a connection ends, unless handle_connection returned normally.
+pub fn send_goodbye(socket: net.Conn, reason: listener.EndReason) {
+  match reason {
+    :full => _ = Net.write(socket, "ERR busy\n")
+    :too_long => _ = Net.write(socket, "ERR long\n")
+    :draining | :idle | :stopped(_) | :closed | :aborted => {}
+  }
+}
