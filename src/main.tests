@@ -14,7 +14,7 @@ fn send(connection: Str, line: Str) -> Text {
   write_bytes(connection, "{line}\n", 2s).bytes().utf8_lossy().trim_end()
 }
 
-// Sends a line, and returns the reply without its details, as in "OK 1 simple queued".
+// Sends a line, and returns the reply without its details, as in "OK 1 simple standard queued".
 fn ask(connection: Str, line: Str) -> Text { brief(send(connection, line)) }
 
 fn brief(reply: Str) -> Text { reply.cut_text(" received=").0 }
@@ -23,18 +23,40 @@ test "a clerk enters a request, and anyone can look it up" {
   with_server(() => {
     details = "received=2027-02-01 perfected=2027-02-03 pages=40 offices=1 subject=Café permits"
     expect send("clerk", "ENTER 2027-02-01 2027-02-03 40 1 Café permits")
-      == "OK 1 simple queued {details}"
-    expect send("other", "SHOW 1") == "OK 1 simple queued {details}"
-    expect ask("clerk", "ENTER 2027-02-01 - 101 0 Emails") == "OK 2 complex incomplete"
+      == "OK 1 simple standard queued {details}"
+    expect send("other", "SHOW 1") == "OK 1 simple standard queued {details}"
+    expect ask("clerk", "ENTER 2027-02-01 - 101 0 Emails") == "OK 2 complex standard incomplete"
     expect ask("clerk", "ENTER 2027-02-02 2027-02-01 1 0 Maps") == "ERR early"
     expect ask("other", "SHOW 3") == "ERR missing"
+  })
+}
+
+test "a request is perfected once, and not before it was received" {
+  with_server(() => {
+    expect ask("clerk", "ENTER 2027-02-10 - 1 0 Maps") == "OK 1 simple standard incomplete"
+    expect ask("clerk", "PERFECT 1 2027-02-09") == "ERR early"
+    expect ask("clerk", "PERFECT 1 2027-03-02") == "ERR future"
+    expect ask("clerk", "PERFECT 2 2027-02-10") == "ERR missing"
+    expect ask("clerk", "PERFECT 1 2027-02-10") == "OK 1 simple standard queued"
+    expect ask("clerk", "PERFECT 1 2027-02-11") == "ERR perfected"
+    expect send("clerk", "SHOW 1").contains(" perfected=2027-02-10 ")
+  })
+}
+
+test "a request can be expedited before it's perfected, and more than once" {
+  with_server(() => {
+    expect ask("clerk", "EXPEDITE 1") == "ERR missing"
+    expect ask("clerk", "ENTER 2027-02-10 - 1 0 Maps") == "OK 1 simple standard incomplete"
+    expect ask("clerk", "EXPEDITE 1") == "OK 1 simple expedited incomplete"
+    expect ask("clerk", "PERFECT 1 2027-02-12") == "OK 1 simple expedited queued"
+    expect ask("clerk", "EXPEDITE 1") == "OK 1 simple expedited queued"
   })
 }
 
 test "today is the date in the server's time zone" {
   scenarios.run(main, settings: ["--listen", "127.0.0.1:8090", "TZ=HST10"], () => {
     expect ask("clerk", "ENTER 2027-03-01 - 1 0 Maps") == "ERR future"
-    expect ask("clerk", "ENTER 2027-02-28 - 1 0 Maps") == "OK 1 simple incomplete"
+    expect ask("clerk", "ENTER 2027-02-28 - 1 0 Maps") == "OK 1 simple standard incomplete"
   })
 }
 
@@ -54,7 +76,7 @@ test "clerks who enter requests at once each get a different number" {
       only: [],
       () => tasks.map_index(3, i => ask("clerk-{i}", "ENTER 2027-02-01 - 1 0 Maps")),
     )
-    expect replies.sorted() == List.filled_by(3, i => "OK {i + 1} simple incomplete")
+    expect replies.sorted() == List.filled_by(3, i => "OK {i + 1} simple standard incomplete")
   })
 }
 
@@ -67,7 +89,7 @@ test "requests outlast a shutdown and a power failure" {
 
     start([])
     second = send("b", "ENTER 2027-02-01 - 1 0 Maps")
-    expect brief(second) == "OK 2 simple incomplete"
+    expect brief(second) == "OK 2 simple standard incomplete"
     power_loss()
 
     start([])
@@ -78,10 +100,10 @@ test "requests outlast a shutdown and a power failure" {
 
 test "a request that can't be saved is refused, and lookups go on" {
   with_server(() => {
-    expect ask("clerk", "ENTER 2027-02-01 - 1 0 Maps") == "OK 1 simple incomplete"
+    expect ask("clerk", "ENTER 2027-02-01 - 1 0 Maps") == "OK 1 simple standard incomplete"
     set_disk_fault(:full)
     expect ask("clerk", "ENTER 2027-02-01 - 1 0 Deeds") == "ERR unavailable"
-    expect ask("clerk", "SHOW 1") == "OK 1 simple incomplete"
+    expect ask("clerk", "SHOW 1") == "OK 1 simple standard incomplete"
     expect ask("clerk", "SHOW 2") == "ERR missing"
   })
 }

@@ -1,11 +1,13 @@
 // All of the office's requests, and the rules for changing them.
 must only panic explicitly
 
+import time { Date }
 import ./request { Intake, Number, Request }
 
 pub type Refusal =
-  | missing  // There's no request with that number.
-  | early    // The request would be perfected before it was received.
+  | missing    // There's no request with that number.
+  | early      // The request would be perfected before it was received.
+  | perfected  // The request has been perfected already.
 
 pub type Office { pub readonly requests: Map<Number, Request> = Map(), last_number: Number = 0 }
   claim every number, request in @requests { request.number == number and number <= @last_number }
@@ -24,7 +26,7 @@ pub fn Office.enter(edit self, intake: Intake) -> Request {
 
   Intake { received, perfected, pages, offices, subject } = intake
   if perfected is some(date) and date < received { fail Refusal.early }
-  request = Request {
+  @store(Request {
     number: Number.of(@last_number + 1) else panic("memory runs out before the numbers do"),
     received,
     perfected,
@@ -32,25 +34,52 @@ pub fn Office.enter(edit self, intake: Intake) -> Request {
     offices,
     subject,
     stage: if perfected is none { :incomplete } else { :queued },
+  })
+}
+
+// Records that the requester has supplied everything, which queues the request.
+pub fn Office.perfect(edit self, number: Number, date: Date) -> Request {
+  claim succeeds
+    == ((old @requests).get(number) is some(was) and was.perfected is none and date >= was.received)
+  claim if fails { identical(self, old self) }
+  claim if succeeds {
+    result == Request { ..(old @requests)[number], perfected: date, stage: :queued }
+      and changed_only(old self, self, result)
   }
 
-  @store(request)
-  request
+  request = @find(number)
+  if request.perfected is not none { fail Refusal.perfected }
+  if date < request.received { fail Refusal.early }
+  @store(Request { ..request, perfected: date, stage: :queued })
+}
+
+pub fn Office.expedite(edit self, number: Number) -> Request {
+  claim succeeds == (old @requests).has(number)
+  claim if fails { identical(self, old self) }
+  claim if succeeds {
+    result == Request { ..(old @requests)[number], is_expedited: true }
+      and changed_only(old self, self, result)
+  }
+
+  @store(Request { ..@find(number), is_expedited: true })
 }
 
 // Puts back a request from a snapshot.
 pub fn Office.restore(edit self, request: Request) {
   claim changed_only(old self, self, request)
 
-  @store(request)
+  _ = @store(request)
 }
 
-// Adds or replaces a request. Every change goes through here.
-fn Office.store(edit self, request: Request) {
-  claim changed_only(old self, self, request)
+fn Office.find(self, number: Number) -> Request { @requests.get(number) else fail Refusal.missing }
+
+// Adds or replaces a request, and returns it. Every change goes through here.
+fn Office.store(edit self, request: Request) -> Request {
+  claim result == request and changed_only(old self, self, request)
 
   @requests[request.number] = request
   @last_number = max(@last_number, request.number)
+  request
 }
 
 // Whether `after` has this request, and all of the others just as they were in `before`.

@@ -4,7 +4,7 @@ must only panic explicitly
 import time { Date }
 import ./request { Count, Intake, Number, Request, Subject }
 
-pub type Message = enter(Intake) | show(Number)
+pub type Message = enter(Intake) | perfect(Number, Date) | expedite(Number) | show(Number)
 
 pub type BadLine =
   | unknown  // It isn't a command.
@@ -17,6 +17,11 @@ pub fn parse(line: [u8], today: Date) -> Message fails BadLine {
   arguments = words[1..]
   match verb.utf8() else fail BadLine.unknown {
     "ENTER" => :enter(parse_intake(arguments, today))
+    "PERFECT" => {
+      [number, date] = arguments else fail BadLine.syntax
+      :perfect(parse_number(number), parse_date(date, today))
+    }
+    "EXPEDITE" => :expedite(parse_number(only(arguments)))
     "SHOW" => :show(parse_number(only(arguments)))
     else => fail BadLine.unknown
   }
@@ -59,8 +64,9 @@ fn parse_number(word: [u8]) -> Number { Number.of(parse_count(word)) else fail B
 // The subject comes last, since it may have spaces.
 pub fn describe(request: Request) -> Text {
   perfected: Text = if request.perfected is some(date) { "{date}" } else { "-" }
+  priority = if request.is_expedited { "expedited" } else { "standard" }
   [
-    "{request.number} {request.track().name} {request.stage.name}",
+    "{request.number} {request.track().name} {priority} {request.stage.name}",
     "received={request.received} perfected={perfected}",
     "pages={request.pages} offices={request.offices} subject={request.subject}",
   ].join(" ")

@@ -5,6 +5,9 @@ test "a malformed argument is a syntax error" {
     "SHOW",
     "SHOW 1 2",
     "SHOW -1",
+    "EXPEDITE x",
+    "PERFECT 1",
+    "PERFECT 1 -",
     "SHOW 99999999999999999999",
     "ENTER 2027-02-01 - 1 0",
     "ENTER 2027-02-30 - 1 0 Maps",

@@ -27,6 +27,7 @@ pub data Request {
   pages: Count,
   offices: Count,
   subject: Subject,
+  is_expedited: Bool = false,
   stage: Stage,
 } where (perfected is none) == (stage is :incomplete), (perfected else received) >= received
 

@@ -4,13 +4,14 @@
 must only panic explicitly
 
 import bytes { Bytes }
+import time { Date }
 import server/state_machine
 import ./office { Office, Refusal }
 import ./request { Intake, Number, Request }
 
 pub type State { office: Office = Office() }
 
-pub type Command = enter(Intake)
+pub type Command = enter(Intake) | perfect(Number, Date) | expedite(Number)
 pub Command is Bytes
 
 pub type Query = request(Number)
@@ -39,6 +40,8 @@ pub fn State.new() -> State { State {} }
 pub fn State.execute(edit self, command: Command) -> Request fails Refusal {
   match command {
     :enter(intake) => @office.enter(intake)
+    :perfect(number, date) => @office.perfect(number, date)
+    :expedite(number) => @office.expedite(number)
   }
 }
 

@@ -45,6 +45,8 @@ pub fn handle_connection(edit connection: listener.Connection, time_zone: Zone) 
 fn respond(line: [u8], today: Date) -> Text {
   match protocol.parse(line, today) {
     :enter(intake) => confirm(engine.execute(:enter(intake)))
+    :perfect(number, date) => confirm(engine.execute(:perfect(number, date)))
+    :expedite(number) => confirm(engine.execute(:expedite(number)))
     :show(number) => confirm(engine.find_request(number))
   }
 }
