@@ -2,9 +2,11 @@
 // it changed or saw is on disk.
 import error
 import server/state_machine
-import ./office { Refusal }
-import ./request { Number, Request }
+import ./office { Refusal, Report }
+import ./request { Number, Request, Track }
 import ./state { Command, Finding, Query, State }
+
+const mismatch = "a finding matches its query"
 
 pub shared port Engine = state_machine.Machine<State, Command, Query, Request, Refusal, Finding>
 
@@ -24,6 +26,13 @@ pub fn run(folder: Path, serve: concurrent fn() fails error.Error) {
 pub fn execute(command: Command) -> Request { state_machine.execute(Engine, command) }
 
 pub fn find_request(number: Number) -> Request {
-  :request(found) = state_machine.look_up(Engine, :request(number))
+  :request(found) = look_up(:request(number)) else panic(mismatch)
   found else fail Refusal.missing
 }
+
+pub fn report(track: Track) -> Report {
+  :report(found) = look_up(:report(track)) else panic(mismatch)
+  found
+}
+
+fn look_up(query: Query) -> Finding { state_machine.look_up(Engine, query) }

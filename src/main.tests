@@ -1,6 +1,8 @@
 // These tests run the real main on a simulated network, disk and clock. The date is 2027-03-01.
 import tasks
-import server/scenarios { checkpoint, power_loss, send_sigterm, set_disk_fault, start, write_bytes }
+import server/scenarios {
+  checkpoint, move_clock, power_loss, send_sigterm, set_disk_fault, start, write_bytes,
+}
 
 with scenarios
 
@@ -53,6 +55,29 @@ test "a request can be expedited before it's perfected, and more than once" {
   })
 }
 
+test "a report counts a track's perfected requests, and finds the oldest behind expedited ones" {
+  with_server(() => {
+    expect ask("boss", "REPORT simple") == "OK length=0 oldest=- age_days=-"
+    for intake in [
+      "2027-01-01 2027-02-27 100 1",
+      "2027-01-02 2027-02-20 0 0",
+      "2027-01-03 - 1 0",
+      "2027-01-04 2027-03-01 101 1",
+      "2027-01-05 2027-03-01 100 2",
+    ] {
+      expect ask("clerk", "ENTER {intake} Maps").starts_with("OK ")
+    }
+
+    expect ask("clerk", "EXPEDITE 1") == "OK 1 simple expedited queued"
+    expect ask("boss", "REPORT simple") == "OK length=2 oldest=2 age_days=9"
+    expect ask("boss", "REPORT complex") == "OK length=2 oldest=4 age_days=0"
+
+    expect ask("clerk", "PERFECT 3 2027-01-31") == "OK 3 simple standard queued"
+    move_clock(48h)
+    expect ask("boss", "REPORT simple") == "OK length=3 oldest=3 age_days=31"
+  })
+}
+
 test "today is the date in the server's time zone" {
   scenarios.run(main, settings: ["--listen", "127.0.0.1:8090", "TZ=HST10"], () => {
     expect ask("clerk", "ENTER 2027-03-01 - 1 0 Maps") == "ERR future"
@@ -95,6 +120,7 @@ test "requests outlast a shutdown and a power failure" {
     start([])
     expect send("c", "SHOW 1") == first
     expect send("c", "SHOW 2") == second
+    expect send("c", "REPORT complex") == "OK length=1 oldest=1 age_days=26"
   })
 }
 

@@ -2,15 +2,38 @@
 must only panic explicitly
 
 import time { Date }
-import ./request { Intake, Number, Request }
+import ./queue { Place, Queue }
+import ./request { Intake, Number, Request, Track }
 
 pub type Refusal =
   | missing    // There's no request with that number.
   | early      // The request would be perfected before it was received.
   | perfected  // The request has been perfected already.
 
-pub type Office { pub readonly requests: Map<Number, Request> = Map(), last_number: Number = 0 }
+pub data Report { length: Int, oldest: Place? }
+
+pub type Office {
+  pub readonly requests: Map<Number, Request> = Map(),
+  last_number: Number = 0,
+  simple: Queue = Queue(),
+  complex: Queue = Queue(),
+}
   claim every number, request in @requests { request.number == number and number <= @last_number }
+
+  // Each queued request is at its own place in its own track's queue, and nothing else is queued.
+  claim every _, request in @requests {
+    if place_of(request) is some(place) { @queue(request.track()).has(place) }
+  }
+  claim every track: Track, place: Place {
+    if @queue(track).has(place) {
+      @requests.get(place.number) is some(request)
+        and request.track() == track
+        and place_of(request) == place
+    }
+  }
+  claim every track: Track {
+    @queue(track).length() == @requests.values().count(request => request.is_queued_in(track))
+  }
 
 pub fn Office.new() -> Office { Office {} }
 
@@ -64,6 +87,25 @@ pub fn Office.expedite(edit self, number: Number) -> Request {
   @store(Request { ..@find(number), is_expedited: true })
 }
 
+pub fn Office.report(self, track: Track) -> Report {
+  claim result.length == @requests.values().count(request => request.is_queued_in(track))
+
+  // The oldest is really in the queue, and nothing there was perfected earlier.
+  claim if result.oldest is some(oldest) {
+    @requests.get(oldest.number) is some(request)
+      and request.is_queued_in(track)
+      and request.perfected == oldest.perfected
+  }
+
+  claim every _, request in @requests {
+    if request.is_queued_in(track) and request.perfected is some(perfected) {
+      result.oldest is some(oldest) and oldest.perfected <= perfected
+    }
+  }
+
+  Report { length: @queue(track).length(), oldest: @queue(track).oldest() }
+}
+
 // Puts back a request from a snapshot.
 pub fn Office.restore(edit self, request: Request) {
   claim changed_only(old self, self, request)
@@ -77,9 +119,30 @@ fn Office.find(self, number: Number) -> Request { @requests.get(number) else fai
 fn Office.store(edit self, request: Request) -> Request {
   claim result == request and changed_only(old self, self, request)
 
-  @requests[request.number] = request
+  if @requests.put(request.number, request) is some(was) and place_of(was) is some(place) {
+    @queue(was.track()).remove(place)
+  }
+
+  if place_of(request) is some(place) { @queue(request.track()).add(place) }
   @last_number = max(@last_number, request.number)
   request
+}
+
+fn Office.queue(self, track: Track) -> edit Queue {
+  match track {
+    :simple => @simple
+    :complex => @complex
+  }
+}
+
+// Returns none unless the request is queued.
+fn place_of(request: Request) -> Place? {
+  if request.stage is not :queued { return none }
+  Place {
+    is_expedited: request.is_expedited,
+    perfected: try request.perfected,
+    number: request.number,
+  }
 }
 
 // Whether `after` has this request, and all of the others just as they were in `before`.

@@ -2,9 +2,15 @@
 must only panic explicitly
 
 import time { Date }
-import ./request { Count, Intake, Number, Request, Subject }
+import ./office { Report }
+import ./request { Count, Intake, Number, Request, Subject, Track }
 
-pub type Message = enter(Intake) | perfect(Number, Date) | expedite(Number) | show(Number)
+pub type Message =
+  | enter(Intake)
+  | perfect(Number, Date)
+  | expedite(Number)
+  | show(Number)
+  | report(Track)
 
 pub type BadLine =
   | unknown  // It isn't a command.
@@ -23,6 +29,7 @@ pub fn parse(line: [u8], today: Date) -> Message fails BadLine {
     }
     "EXPEDITE" => :expedite(parse_number(only(arguments)))
     "SHOW" => :show(parse_number(only(arguments)))
+    "REPORT" => :report(parse_track(only(arguments)))
     else => fail BadLine.unknown
   }
 }
@@ -57,6 +64,8 @@ fn parse_date(word: [u8], today: Date) -> Date {
   date
 }
 
+fn parse_track(word: [u8]) -> Track { Track.from_name(word.utf8_lossy()) else fail BadLine.syntax }
+
 fn parse_count(word: [u8]) -> Count { word.parse_digits(10) else fail BadLine.syntax }
 
 fn parse_number(word: [u8]) -> Number { Number.of(parse_count(word)) else fail BadLine.syntax }
@@ -70,4 +79,10 @@ pub fn describe(request: Request) -> Text {
     "received={request.received} perfected={perfected}",
     "pages={request.pages} offices={request.offices} subject={request.subject}",
   ].join(" ")
+}
+
+pub fn describe_report(report: Report, today: Date) -> Text {
+  oldest = report.oldest else return "length={report.length} oldest=- age_days=-"
+  age = time.days_between(oldest.perfected, today)
+  "length={report.length} oldest={oldest.number} age_days={age}"
 }

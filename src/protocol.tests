@@ -5,6 +5,7 @@ test "a malformed argument is a syntax error" {
     "SHOW",
     "SHOW 1 2",
     "SHOW -1",
+    "REPORT urgent",
     "EXPEDITE x",
     "PERFECT 1",
     "PERFECT 1 -",

@@ -41,3 +41,7 @@ pub fn Request.track(self) -> Track {
 
   if @pages > max_simple_pages or @offices > max_simple_offices { :complex } else { :simple }
 }
+
+pub spec fn Request.is_queued_in(self, track: Track) -> Bool {
+  @stage is :queued and @track() == track
+}

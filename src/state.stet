@@ -6,16 +6,16 @@ must only panic explicitly
 import bytes { Bytes }
 import time { Date }
 import server/state_machine
-import ./office { Office, Refusal }
-import ./request { Intake, Number, Request }
+import ./office { Office, Refusal, Report }
+import ./request { Intake, Number, Request, Track }
 
 pub type State { office: Office = Office() }
 
 pub type Command = enter(Intake) | perfect(Number, Date) | expedite(Number)
 pub Command is Bytes
 
-pub type Query = request(Number)
-pub type Finding = request(Request?)
+pub type Query = request(Number) | report(Track)
+pub type Finding = request(Request?) | report(Report)
 
 pub type Row = request(Request)
 pub Row is Bytes
@@ -48,5 +48,6 @@ pub fn State.execute(edit self, command: Command) -> Request fails Refusal {
 pub fn State.look_up(self, query: Query) -> Finding {
   match query {
     :request(number) => :request(@office.requests.get(number))
+    :report(track) => :report(@office.report(track))
   }
 }

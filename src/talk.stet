@@ -48,6 +48,7 @@ fn respond(line: [u8], today: Date) -> Text {
     :perfect(number, date) => confirm(engine.execute(:perfect(number, date)))
     :expedite(number) => confirm(engine.execute(:expedite(number)))
     :show(number) => confirm(engine.find_request(number))
+    :report(track) => "OK {protocol.describe_report(engine.report(track), today)}"
   }
 }
 
