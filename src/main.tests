@@ -21,6 +21,11 @@ fn ask(connection: Str, line: Str) -> Text { brief(send(connection, line)) }
 
 fn brief(reply: Str) -> Text { reply.cut_text(" received=").0 }
 
+// Enters a simple request that was perfected on that date.
+fn enter(perfected: Str) {
+  expect ask("clerk", "ENTER 2027-01-01 {perfected} 1 0 Maps").ends_with(" simple standard queued")
+}
+
 test "a clerk enters a request, and anyone can look it up" {
   with_server(() => {
     details = "received=2027-02-01 perfected=2027-02-03 pages=40 offices=1 subject=Café permits"
@@ -75,6 +80,54 @@ test "a report counts a track's perfected requests, and finds the oldest behind 
     expect ask("clerk", "PERFECT 3 2027-01-31") == "OK 3 simple standard queued"
     move_clock(48h)
     expect ask("boss", "REPORT simple") == "OK length=3 oldest=3 age_days=31"
+  })
+}
+
+test "caseworkers take their own track's requests in order" {
+  with_server(() => {
+    for date in ["2027-02-02", "2027-02-01", "2027-02-01", "2027-02-09"] { enter(date) }
+    expect ask("clerk", "ENTER 2027-01-01 2027-01-01 500 0 Emails")
+      == "OK 5 complex standard queued"
+    expect ask("clerk", "ENTER 2027-01-01 - 1 0 Deeds") == "OK 6 simple standard incomplete"
+    expect ask("clerk", "EXPEDITE 4") == "OK 4 simple expedited queued"
+
+    expect ask("ann", "TAKE simple") == "OK 4 simple expedited held"
+    expect ask("bo", "TAKE simple") == "OK 2 simple standard held"
+    expect ask("cy", "TAKE simple") == "OK 3 simple standard held"
+    expect ask("di", "TAKE simple") == "OK 1 simple standard held"
+    expect ask("ed", "TAKE simple") == "ERR empty"
+    expect ask("ed", "TAKE complex") == "OK 5 complex standard held"
+  })
+}
+
+test "only its holder can finish or return a request, and a finished one stays finished" {
+  with_server(() => {
+    enter("2027-02-01")
+    expect ask("ann", "FINISH 1") == "ERR unheld"
+    expect ask("ann", "TAKE simple") == "OK 1 simple standard held"
+    expect ask("ann", "TAKE complex") == "ERR holding"
+    expect ask("bo", "FINISH 1") == "ERR unheld"
+    expect ask("bo", "RETURN 1") == "ERR unheld"
+    expect ask("ann", "FINISH 2") == "ERR missing"
+
+    expect ask("ann", "FINISH 1") == "OK 1 simple standard finished"
+    expect ask("ann", "RETURN 1") == "ERR unheld"
+    expect ask("clerk", "EXPEDITE 1") == "ERR finished"
+    expect ask("boss", "REPORT simple") == "OK length=0 oldest=- age_days=-"
+  })
+}
+
+test "a returned request goes back to its place, behind one that has since come ahead of it" {
+  with_server(() => {
+    for date in ["2027-02-02", "2027-02-03"] { enter(date) }
+    expect ask("ann", "TAKE simple") == "OK 1 simple standard held"
+    enter("2027-02-01")
+    expect ask("ann", "RETURN 1") == "OK 1 simple standard queued"
+
+    for number in [3, 1, 2] {
+      expect ask("ann", "TAKE simple") == "OK {number} simple standard held"
+      expect ask("ann", "FINISH {number}") == "OK {number} simple standard finished"
+    }
   })
 }
 

@@ -2,18 +2,23 @@
 must only panic explicitly
 
 import time { Date }
-import ./queue { Place, Queue }
-import ./request { Intake, Number, Request, Track }
+import ./queue { Place, Queue, is_ahead }
+import ./request { Caseworker, Intake, Number, Request, Track }
 
 pub type Refusal =
   | missing    // There's no request with that number.
   | early      // The request would be perfected before it was received.
   | perfected  // The request has been perfected already.
+  | finished   // The request has been finished.
+  | empty      // The track's queue is empty.
+  | holding    // The caseworker already holds a request.
+  | unheld     // The caseworker doesn't hold that request.
 
 pub data Report { length: Int, oldest: Place? }
 
 pub type Office {
   pub readonly requests: Map<Number, Request> = Map(),
+  pub readonly holds: Map<Caseworker, Number> = Map(),
   last_number: Number = 0,
   simple: Queue = Queue(),
   complex: Queue = Queue(),
@@ -35,7 +40,36 @@ pub type Office {
     @queue(track).length() == @requests.values().count(request => request.is_queued_in(track))
   }
 
+  // A request's stage names its one holder, and `holds` is an index of those.
+  claim every number, request in @requests {
+    if request.stage is :held(caseworker) { @holds.get(caseworker) == number }
+  }
+  claim every caseworker, number in @holds { @requests.get(number)?.stage == :held(caseworker) }
+
+  // Whatever is done, no request is lost or comes to any harm.
+  claim every pub method except [restore] {
+    every number, was in old @requests {
+      @requests.get(number) is some(now) and is_unharmed(was, now)
+    }
+  }
+
+// A request never changes track, loses its date or its priority, passes straight from one
+// caseworker to another, is finished without being held, or comes back once it's finished.
+spec fn is_unharmed(was: Request, now: Request) -> Bool {
+  now.track() == was.track()
+    and (was.perfected is none or now.perfected == was.perfected)
+    and (now.is_expedited or not was.is_expedited)
+    and match now.stage {
+      :incomplete => was.stage is :incomplete
+      :queued => was.stage is not :finished
+      :held(_) => was.stage is :queued or was.stage == now.stage
+      :finished => was.stage is :held(_) | :finished
+    }
+}
+
 pub fn Office.new() -> Office { Office {} }
+
+// ## Clerks
 
 pub fn Office.enter(edit self, intake: Intake) -> Request {
   // It's refused exactly when its dates are in the wrong order.
@@ -77,15 +111,79 @@ pub fn Office.perfect(edit self, number: Number, date: Date) -> Request {
 }
 
 pub fn Office.expedite(edit self, number: Number) -> Request {
-  claim succeeds == (old @requests).has(number)
+  claim succeeds == ((old @requests).get(number) is some(was) and was.stage is not :finished)
   claim if fails { identical(self, old self) }
   claim if succeeds {
     result == Request { ..(old @requests)[number], is_expedited: true }
       and changed_only(old self, self, result)
   }
 
-  @store(Request { ..@find(number), is_expedited: true })
+  request = @find(number)
+  if request.stage is :finished { fail Refusal.finished }
+  @store(Request { ..request, is_expedited: true })
 }
+
+// ## Caseworkers
+
+pub fn Office.take_next(edit self, caseworker: Caseworker, track: Track) -> Request {
+  // A free caseworker always gets a request if the track has one.
+  claim succeeds
+    == (not (old @holds).has(caseworker)
+      and any _, request in old @requests { request.is_queued_in(track) })
+  claim if fails { identical(self, old self) }
+  claim if succeeds {
+    (old @requests).get(result.number) is some(was)
+      and was.is_queued_in(track)
+      and result == Request { ..was, stage: :held(caseworker) }
+      and changed_only(old self, self, result)
+  }
+
+  // Nobody jumps the queue: the request was ahead of all those that are left in its track.
+  claim if succeeds {
+    every _, other in @requests {
+      if other.is_queued_in(track) {
+        place_of((old @requests)[result.number]) is some(taken)
+          and place_of(other) is some(left)
+          and is_ahead(taken, left)
+      }
+    }
+  }
+
+  if @holds.has(caseworker) { fail Refusal.holding }
+  first = @queue(track).first() else fail Refusal.empty
+  @store(Request { ..@requests[first.number], stage: :held(caseworker) })
+}
+
+pub fn Office.finish(edit self, caseworker: Caseworker, number: Number) -> Request {
+  claim succeeds == ((old @requests).get(number)?.stage == :held(caseworker))
+  claim if fails { identical(self, old self) }
+  claim if succeeds {
+    result == Request { ..(old @requests)[number], stage: :finished }
+      and changed_only(old self, self, result)
+  }
+
+  @store(Request { ..@find_held(caseworker, number), stage: :finished })
+}
+
+// The request keeps all that decides its place, so it goes back to where it was.
+pub fn Office.hand_back(edit self, caseworker: Caseworker, number: Number) -> Request {
+  claim succeeds == ((old @requests).get(number)?.stage == :held(caseworker))
+  claim if fails { identical(self, old self) }
+  claim if succeeds {
+    result == Request { ..(old @requests)[number], stage: :queued }
+      and changed_only(old self, self, result)
+  }
+
+  @store(Request { ..@find_held(caseworker, number), stage: :queued })
+}
+
+fn Office.find_held(self, caseworker: Caseworker, number: Number) -> Request {
+  request = @find(number)
+  if request.stage != :held(caseworker) { fail Refusal.unheld }
+  request
+}
+
+// ## Supervisors
 
 pub fn Office.report(self, track: Track) -> Report {
   claim result.length == @requests.values().count(request => request.is_queued_in(track))
@@ -106,9 +204,15 @@ pub fn Office.report(self, track: Track) -> Report {
   Report { length: @queue(track).length(), oldest: @queue(track).oldest() }
 }
 
+// ## Storing requests
+
 // Puts back a request from a snapshot.
 pub fn Office.restore(edit self, request: Request) {
   claim changed_only(old self, self, request)
+
+  if request.stage is :held(caseworker) and @holds.has(caseworker) {
+    panic("in a snapshot, a caseworker holds one request at most")
+  }
 
   _ = @store(request)
 }
@@ -117,13 +221,19 @@ fn Office.find(self, number: Number) -> Request { @requests.get(number) else fai
 
 // Adds or replaces a request, and returns it. Every change goes through here.
 fn Office.store(edit self, request: Request) -> Request {
+  proved require if request.stage is :held(caseworker) {
+    (@holds.get(caseworker) else request.number) == request.number
+  }
+
   claim result == request and changed_only(old self, self, request)
 
-  if @requests.put(request.number, request) is some(was) and place_of(was) is some(place) {
-    @queue(was.track()).remove(place)
+  if @requests.put(request.number, request) is some(was) {
+    if place_of(was) is some(place) { @queue(was.track()).remove(place) }
+    if was.stage is :held(caseworker) { @holds.swap_remove(caseworker) }
   }
 
   if place_of(request) is some(place) { @queue(request.track()).add(place) }
+  if request.stage is :held(caseworker) { @holds[caseworker] = request.number }
   @last_number = max(@last_number, request.number)
   request
 }

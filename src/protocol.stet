@@ -3,12 +3,15 @@ must only panic explicitly
 
 import time { Date }
 import ./office { Report }
-import ./request { Count, Intake, Number, Request, Subject, Track }
+import ./request { Count, Intake, Number, Request, Stage, Subject, Track }
 
 pub type Message =
   | enter(Intake)
   | perfect(Number, Date)
   | expedite(Number)
+  | take_next(Track)
+  | finish(Number)
+  | hand_back(Number)
   | show(Number)
   | report(Track)
 
@@ -28,6 +31,9 @@ pub fn parse(line: [u8], today: Date) -> Message fails BadLine {
       :perfect(parse_number(number), parse_date(date, today))
     }
     "EXPEDITE" => :expedite(parse_number(only(arguments)))
+    "TAKE" => :take_next(parse_track(only(arguments)))
+    "FINISH" => :finish(parse_number(only(arguments)))
+    "RETURN" => :hand_back(parse_number(only(arguments)))
     "SHOW" => :show(parse_number(only(arguments)))
     "REPORT" => :report(parse_track(only(arguments)))
     else => fail BadLine.unknown
@@ -75,10 +81,17 @@ pub fn describe(request: Request) -> Text {
   perfected: Text = if request.perfected is some(date) { "{date}" } else { "-" }
   priority = if request.is_expedited { "expedited" } else { "standard" }
   [
-    "{request.number} {request.track().name} {priority} {request.stage.name}",
+    "{request.number} {request.track().name} {priority} {stage_name(request.stage)}",
     "received={request.received} perfected={perfected}",
     "pages={request.pages} offices={request.offices} subject={request.subject}",
   ].join(" ")
+}
+
+table stage_name(stage: Stage) -> Str {
+  :incomplete => "incomplete"
+  :queued     => "queued"
+  :held(_)    => "held"
+  :finished   => "finished"
 }
 
 pub fn describe_report(report: Report, today: Date) -> Text {

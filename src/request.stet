@@ -2,6 +2,7 @@
 must not panic
 
 import time { Date }
+import uuid { Uuid }
 
 // A request within both of these limits is simple.
 const max_simple_pages = 100
@@ -15,7 +16,10 @@ pub type Count = Int where it >= 0
 // Caseworkers read a subject in a terminal, so it can't hold control characters.
 pub type Subject = Text where is_subject(it)
 
-pub type Stage = incomplete | queued
+// A caseworker is one connection. The id is random, so it isn't used again, even after a restart.
+pub type Caseworker = distinct Uuid
+
+pub type Stage = incomplete | queued | held(Caseworker) | finished
 
 // What a clerk supplies to enter a request.
 pub data Intake { received: Date, perfected: Date?, pages: Count, offices: Count, subject: Subject }

@@ -7,11 +7,18 @@ import bytes { Bytes }
 import time { Date }
 import server/state_machine
 import ./office { Office, Refusal, Report }
-import ./request { Intake, Number, Request, Track }
+import ./request { Caseworker, Intake, Number, Request, Track }
 
 pub type State { office: Office = Office() }
 
-pub type Command = enter(Intake) | perfect(Number, Date) | expedite(Number)
+pub type Command =
+  | enter(Intake)
+  | perfect(Number, Date)
+  | expedite(Number)
+  | take_next(Caseworker, Track)
+  | finish(Caseworker, Number)
+  | hand_back(Caseworker, Number)
+
 pub Command is Bytes
 
 pub type Query = request(Number) | report(Track)
@@ -42,6 +49,9 @@ pub fn State.execute(edit self, command: Command) -> Request fails Refusal {
     :enter(intake) => @office.enter(intake)
     :perfect(number, date) => @office.perfect(number, date)
     :expedite(number) => @office.expedite(number)
+    :take_next(caseworker, track) => @office.take_next(caseworker, track)
+    :finish(caseworker, number) => @office.finish(caseworker, number)
+    :hand_back(caseworker, number) => @office.hand_back(caseworker, number)
   }
 }
 

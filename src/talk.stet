@@ -3,12 +3,13 @@ import error
 import net
 import tasks
 import time { Date }
+import uuid
 import zone { Zone }
 import server/listener
 import ./engine
 import ./office { Refusal }
 import ./protocol { BadLine }
-import ./request { Request }
+import ./request { Caseworker, Request }
 
 const max_line_size = 4_096
 
@@ -21,10 +22,11 @@ pub const options: listener.Options = listener.Options {
 }
 
 pub fn handle_connection(edit connection: listener.Connection, time_zone: Zone) {
+  caseworker = Caseworker(uuid.v4(Random.bytes(16)))
   loop {
     connection.mark_idle()  // A shutdown doesn't wait for a connection that is between requests.
     line = connection.read_line(max_line_size)
-    reply = respond(line, time_zone.to_local(Clock.now()).date) catch e {
+    reply = respond(caseworker, line, time_zone.to_local(Clock.now()).date) catch e {
       match e {
         // The client may be speaking another protocol, so its later lines mustn't run as commands.
         BadLine(:unknown) => return connection.send("ERR unknown\n")
@@ -42,11 +44,14 @@ pub fn handle_connection(edit connection: listener.Connection, time_zone: Zone) 
   }
 }
 
-fn respond(line: [u8], today: Date) -> Text {
+fn respond(caseworker: Caseworker, line: [u8], today: Date) -> Text {
   match protocol.parse(line, today) {
     :enter(intake) => confirm(engine.execute(:enter(intake)))
     :perfect(number, date) => confirm(engine.execute(:perfect(number, date)))
     :expedite(number) => confirm(engine.execute(:expedite(number)))
+    :take_next(track) => confirm(engine.execute(:take_next(caseworker, track)))
+    :finish(number) => confirm(engine.execute(:finish(caseworker, number)))
+    :hand_back(number) => confirm(engine.execute(:hand_back(caseworker, number)))
     :show(number) => confirm(engine.find_request(number))
     :report(track) => "OK {protocol.describe_report(engine.report(track), today)}"
   }
