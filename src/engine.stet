@@ -1,12 +1,16 @@
 // Runs commands and queries on the saved state, one at a time. Each call returns only once all that
 // it changed or saw is on disk.
 import error
+import tasks
 import server/state_machine
+import ./lobby { Lobby }
 import ./office { Refusal, Report }
-import ./request { Number, Request, Track }
+import ./request { Caseworker, Number, Request, Track }
 import ./state { Command, Finding, Query, State }
 
 const mismatch = "a finding matches its query"
+
+const retry_interval = 1s
 
 pub shared port Engine = state_machine.Machine<State, Command, Query, Request, Refusal, Finding>
 
@@ -16,12 +20,15 @@ pub fn run(folder: Path, serve: concurrent fn() fails error.Error) {
     Engine,
     folder,
     State.new,
-    state_machine.Config<Command> {},
+    state_machine.Config<Command> { may_grow: adds_request },
     (state, command) => state.execute(command),
     (state, query) => state.look_up(query),
     serve,
   )
 }
+
+// When memory is short, new requests are refused, and work on the others goes on.
+fn adds_request(command: Command) -> Bool { command is :enter(_) }
 
 pub fn execute(command: Command) -> Request { state_machine.execute(Engine, command) }
 
@@ -36,3 +43,30 @@ pub fn report(track: Track) -> Report {
 }
 
 fn look_up(query: Query) -> Finding { state_machine.look_up(Engine, query) }
+
+// ## Abandoned requests
+
+// Returns each request whose holder isn't connected. That one rule covers a disconnect, a restart,
+// and a request that was taken just as its connection ended. What can't be saved now is still
+// held, so the next call finds it again.
+pub fn return_abandoned() {
+  holds = all_holds() catch _ { return }
+  calls = holds.filter_map((caseworker, number) => {
+    if Lobby.is_present(caseworker) { return none }
+    state_machine.Call<Command, Query>.execute(:hand_back(caseworker, number))
+  })
+
+  if not calls.is_empty() { _ = state_machine.call_all(Engine, calls) }
+}
+
+pub fn keep_returning_abandoned() {
+  while not tasks.is_canceled() {
+    lobby.wait_for_departure(retry_interval)
+    return_abandoned()
+  }
+}
+
+fn all_holds() -> Map<Caseworker, Number> {
+  :holds(found) = look_up(:holds) else panic(mismatch)
+  found
+}

@@ -9,6 +9,7 @@ import zone { Zone }
 import server/listener
 import server/state_machine
 import ./engine { Engine }
+import ./lobby { Lobby, Room }
 import ./talk
 
 data Options is cli.Cli {
@@ -22,10 +23,13 @@ fn main() {
   options = cli.read<Options>("caseworker-queue")
   folder: Path = options.data?.path() else "data"
   time_zone = zone.local(system.time_zone())
-  with Engine = state_machine.new() { engine.run(folder, () => serve(options.listen, time_zone)) }
+  with Engine = state_machine.new(), Lobby = Room() {
+    engine.run(folder, () => serve(options.listen, time_zone))
+  }
 }
 
 fn serve(address: net.Address, time_zone: Zone) {
+  engine.return_abandoned()  // The last run's requests get their places back before any is taken.
   has_listened = listener.serve(
     address.host,
     address.port,
@@ -33,6 +37,7 @@ fn serve(address: net.Address, time_zone: Zone) {
     port => Console.line("listening on {address.line_with_port(port)}"),
     connection => talk.handle_connection(edit connection, time_zone),
     talk.send_goodbye,
+    background: engine.keep_returning_abandoned,
   )
   if not has_listened { fail error.other("can't listen for clients") }
 }

@@ -1,7 +1,8 @@
 // These tests run the real main on a simulated network, disk and clock. The date is 2027-03-01.
 import tasks
 import server/scenarios {
-  checkpoint, move_clock, power_loss, send_sigterm, set_disk_fault, start, write_bytes,
+  becomes_true, checkpoint, close, move_clock, power_loss, send_sigterm, set_disk_fault, start,
+  wait, write_bytes,
 }
 
 with scenarios
@@ -128,6 +129,56 @@ test "a returned request goes back to its place, behind one that has since come 
       expect ask("ann", "TAKE simple") == "OK {number} simple standard held"
       expect ask("ann", "FINISH {number}") == "OK {number} simple standard finished"
     }
+  })
+}
+
+test "a request goes back to its place however its holder's connection ends" {
+  with_server(() => {
+    for date in ["2027-02-01", "2027-02-02", "2027-02-03"] { enter(date) }
+    expect ask("ann", "TAKE simple") == "OK 1 simple standard held"
+    expect ask("bo", "TAKE simple") == "OK 2 simple standard held"
+    if each(true, false) { close("ann") } else { expect ask("ann", "BYE") == "ERR unknown" }
+    wait(10ms)
+
+    expect ask("cy", "TAKE simple") == "OK 1 simple standard held"
+    expect ask("bo", "FINISH 2") == "OK 2 simple standard finished"
+  })
+}
+
+test "a restart returns the held requests, and not the finished ones" {
+  with_server(() => {
+    for date in ["2027-02-01", "2027-02-02", "2027-02-03"] { enter(date) }
+    expect ask("ann", "TAKE simple") == "OK 1 simple standard held"
+    expect ask("ann", "FINISH 1") == "OK 1 simple standard finished"
+    expect ask("ann", "TAKE simple") == "OK 2 simple standard held"
+    if each(true, false) { power_loss() } else { send_sigterm() }
+
+    start([])
+    expect ask("bo", "TAKE simple") == "OK 2 simple standard held"
+    expect ask("cy", "TAKE simple") == "OK 3 simple standard held"
+  })
+}
+
+test "a request that's abandoned while the disk is full goes back once there's room" {
+  with_server(() => {
+    enter("2027-02-01")
+    expect ask("ann", "TAKE simple") == "OK 1 simple standard held"
+    set_disk_fault(:full)
+    close("ann")
+    wait(20s)
+    expect ask("boss", "SHOW 1") == "OK 1 simple standard held"
+
+    set_disk_fault(:ok)
+    expect becomes_true(10s, () => ask("boss", "SHOW 1") == "OK 1 simple standard queued")
+  })
+}
+
+test "a caseworker who works in silence for a day keeps the request" {
+  with_server(() => {
+    enter("2027-02-01")
+    expect ask("ann", "TAKE simple") == "OK 1 simple standard held"
+    wait(24h)
+    expect ask("ann", "FINISH 1") == "OK 1 simple standard finished"
   })
 }
 

@@ -21,8 +21,8 @@ pub type Command =
 
 pub Command is Bytes
 
-pub type Query = request(Number) | report(Track)
-pub type Finding = request(Request?) | report(Report)
+pub type Query = request(Number) | report(Track) | holds
+pub type Finding = request(Request?) | report(Report) | holds(Map<Caseworker, Number>)
 
 pub type Row = request(Request)
 pub Row is Bytes
@@ -59,5 +59,6 @@ pub fn State.look_up(self, query: Query) -> Finding {
   match query {
     :request(number) => :request(@office.requests.get(number))
     :report(track) => :report(@office.report(track))
+    :holds => :holds(@office.holds)
   }
 }

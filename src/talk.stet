@@ -3,10 +3,10 @@ import error
 import net
 import tasks
 import time { Date }
-import uuid
 import zone { Zone }
 import server/listener
 import ./engine
+import ./lobby
 import ./office { Refusal }
 import ./protocol { BadLine }
 import ./request { Caseworker, Request }
@@ -14,7 +14,8 @@ import ./request { Caseworker, Request }
 const max_line_size = 4_096
 
 pub const options: listener.Options = listener.Options {
-  idle_timeout: 30m,
+  // A caseworker may be silent for days while they work. TCP keepalive drops a dead peer.
+  idle_timeout: forever,
   read_timeout: 1m,
   shutdown_timeout: 4s,
   files_per_connection: 0,
@@ -22,11 +23,11 @@ pub const options: listener.Options = listener.Options {
 }
 
 pub fn handle_connection(edit connection: listener.Connection, time_zone: Zone) {
-  caseworker = Caseworker(uuid.v4(Random.bytes(16)))
+  visit = lobby.begin_visit()
   loop {
     connection.mark_idle()  // A shutdown doesn't wait for a connection that is between requests.
     line = connection.read_line(max_line_size)
-    reply = respond(caseworker, line, time_zone.to_local(Clock.now()).date) catch e {
+    reply = respond(visit.caseworker, line, time_zone.to_local(Clock.now()).date) catch e {
       match e {
         // The client may be speaking another protocol, so its later lines mustn't run as commands.
         BadLine(:unknown) => return connection.send("ERR unknown\n")
