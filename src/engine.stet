@@ -8,11 +8,14 @@ import ./office { Refusal, Report }
 import ./request { Caseworker, Number, Request, Track }
 import ./state { Command, Finding, Query, State }
 
-const mismatch = "a finding matches its query"
+const mismatch = "a reply matches its call"
 
 const retry_interval = 1s
 
 pub shared port Engine = state_machine.Machine<State, Command, Query, Request, Refusal, Finding>
+
+type Call = state_machine.Call<Command, Query>
+type Reply = state_machine.Reply<Request, Refusal, Finding>
 
 // Loads the state from `folder`, and keeps it for as long as `serve` runs.
 pub fn run(folder: Path, serve: concurrent fn() fails error.Error) {
@@ -30,7 +33,16 @@ pub fn run(folder: Path, serve: concurrent fn() fails error.Error) {
 // When memory is short, new requests are refused, and work on the others goes on.
 fn adds_request(command: Command) -> Bool { command is :enter(_) }
 
-pub fn execute(command: Command) -> Request { state_machine.execute(Engine, command) }
+// ## Calls
+
+pub fn execute(command: Command) -> Request {
+  match call_all([:execute(command)])[0] {
+    :answered(request) => request
+    :refused(refusal) => fail refusal
+    :failed(failure) => fail failure
+    :looked_up(_) => panic(mismatch)
+  }
+}
 
 pub fn find_request(number: Number) -> Request {
   :request(found) = look_up(:request(number)) else panic(mismatch)
@@ -42,7 +54,26 @@ pub fn report(track: Track) -> Report {
   found
 }
 
-fn look_up(query: Query) -> Finding { state_machine.look_up(Engine, query) }
+pub fn is_holding(caseworker: Caseworker) -> Bool {
+  :is_holding(found) = look_up(:is_holding(caseworker)) else panic(mismatch)
+  found
+}
+
+fn look_up(query: Query) -> Finding {
+  match call_all([:look_up(query)])[0] {
+    :looked_up(finding) => finding
+    :failed(failure) => fail failure
+    :answered(_) | :refused(_) => panic(mismatch)
+  }
+}
+
+// Every trip to the engine also brings the queues' lengths back to the lobby. So the waiters know
+// of a request before anyone is told that it's queued.
+fn call_all(calls: [Call]) -> List<Reply> {
+  var replies = state_machine.call_all(Engine, calls + [:look_up(:lengths)])
+  if replies.pop() is some(:looked_up(:lengths(lengths))) { Lobby.note_lengths(lengths) }
+  replies
+}
 
 // ## Abandoned requests
 
@@ -53,12 +84,13 @@ pub fn return_abandoned() {
   holds = all_holds() catch _ { return }
   calls = holds.filter_map((caseworker, number) => {
     if Lobby.is_present(caseworker) { return none }
-    state_machine.Call<Command, Query>.execute(:hand_back(caseworker, number))
+    Call.execute(:hand_back(caseworker, number))
   })
 
-  if not calls.is_empty() { _ = state_machine.call_all(Engine, calls) }
+  if not calls.is_empty() { _ = call_all(calls) }
 }
 
+// Its lookups also correct the lobby's lengths, if a caller was stopped before it could.
 pub fn keep_returning_abandoned() {
   while not tasks.is_canceled() {
     lobby.wait_for_departure(retry_interval)

@@ -1,17 +1,59 @@
-// Who is connected. None of this is saved, since no connection outlasts a restart.
+// Who is connected, and who is waiting for a request. None of this is saved, since no connection
+// outlasts a restart.
 must only panic explicitly
 
 import tasks
 import uuid
-import ./request { Caseworker }
+import server/waiters { Waiters }
+import ./request { Caseworker, Track }
+import ./state { Lengths }
 
 const departure = tasks.Notify.new()
 
-pub shared port Lobby = Room { arrive, depart, is_present, has_departure, clear_departure }
+pub shared port Lobby = Room {
+  arrive,
+  depart,
+  is_present,
+  has_departure,
+  clear_departure,
+  note_lengths,
+  answer_waiter,
+}
 
-pub type Room { present: Set<Caseworker> = Set(), someone_left: Bool = false }
+pub type Room {
+  present: Set<Caseworker> = Set(),
+  someone_left: Bool = false,
+  waiting: Waiters = Waiters.new(),  // Each track's name is the key of its line.
+
+  // A waiter can't ask the engine whether its turn has come, since that would wait. So this is the
+  // latest that the engine has said. It decides only who tries to take, and not what they get.
+  lengths: Lengths = Lengths {},
+}
 
 pub fn Room.new() -> Room { Room {} }
+
+// ## Waiting
+
+fn Room.note_lengths(edit self, lengths: Lengths) {
+  // The engine's callers may resume in any order.
+  if lengths.commands_run < @lengths.commands_run { return }
+  @lengths = lengths
+  for track in Track.all { @waiting.wake(track.name, @available(track)) }
+}
+
+fn Room.answer_waiter(edit self, track: Track, query: waiters.Query) -> waiters.Reply {
+  available = @available(track)
+  @waiting.answer(query, _ => available)
+}
+
+fn Room.available(self, track: Track) -> Size {
+  match track {
+    :simple => @lengths.simple
+    :complex => @lengths.complex
+  }
+}
+
+// ## Coming and going
 
 fn Room.arrive(edit self, caseworker: Caseworker) { @present.add(caseworker) }
 

@@ -22,6 +22,10 @@ fn ask(connection: Str, line: Str) -> Text { brief(send(connection, line)) }
 
 fn brief(reply: Str) -> Text { reply.cut_text(" received=").0 }
 
+fn receive(connection: Str) -> Text {
+  brief(write_bytes(connection, "", 2s).bytes().utf8_lossy().trim_end())
+}
+
 // Enters a simple request that was perfected on that date.
 fn enter(perfected: Str) {
   expect ask("clerk", "ENTER 2027-01-01 {perfected} 1 0 Maps").ends_with(" simple standard queued")
@@ -96,7 +100,7 @@ test "caseworkers take their own track's requests in order" {
     expect ask("bo", "TAKE simple") == "OK 2 simple standard held"
     expect ask("cy", "TAKE simple") == "OK 3 simple standard held"
     expect ask("di", "TAKE simple") == "OK 1 simple standard held"
-    expect ask("ed", "TAKE simple") == "ERR empty"
+    expect ask("ed", "TAKE simple 0") == "ERR empty"
     expect ask("ed", "TAKE complex") == "OK 5 complex standard held"
   })
 }
@@ -179,6 +183,67 @@ test "a caseworker who works in silence for a day keeps the request" {
     expect ask("ann", "TAKE simple") == "OK 1 simple standard held"
     wait(24h)
     expect ask("ann", "FINISH 1") == "OK 1 simple standard finished"
+  })
+}
+
+test "a waiting caseworker gets a request that's entered, perfected, returned or abandoned" {
+  with_server(() => {
+    expect ask("ann", "TAKE simple") == ""
+    wait(1h)
+    enter("2027-02-01")
+    expect receive("ann") == "OK 1 simple standard held"
+
+    expect ask("bo", "TAKE simple") == ""
+    expect ask("clerk", "ENTER 2027-02-01 - 1 0 Deeds") == "OK 2 simple standard incomplete"
+    expect receive("bo") == ""
+    expect ask("clerk", "PERFECT 2 2027-02-02") == "OK 2 simple standard queued"
+    expect receive("bo") == "OK 2 simple standard held"
+
+    for waiter in ["cy", "di"] { expect ask(waiter, "TAKE simple") == "" }
+    expect ask("bo", "RETURN 2") == "OK 2 simple standard queued"
+    expect receive("cy") == "OK 2 simple standard held"
+    close("ann")
+    expect receive("di") == "OK 1 simple standard held"
+  })
+}
+
+test "replies to earlier lines aren't held back by a wait, and later lines run after it" {
+  with_server(() => {
+    expect ask("ann", "SHOW 1\nTAKE simple\nSHOW 2") == "ERR missing"
+    enter("2027-02-01")
+    lines = write_bytes("ann", "", 1s).bytes().utf8_lossy()
+    expect lines.lines().map(line => brief(line)) == ["OK 1 simple standard held", "ERR missing"]
+  })
+}
+
+test "more caseworkers than requests ask at once, and each request goes to one of them" {
+  with_server(() => {
+    for date in ["2027-02-01", "2027-02-02"] { enter(date) }
+    replies = simulate(only: [], () => tasks.map_index(4, i => ask("worker-{i}", "TAKE simple 0")))
+    expect replies.sorted()
+      == ["ERR empty", "ERR empty", "OK 1 simple standard held", "OK 2 simple standard held"]
+  })
+}
+
+test "a request can be taken as soon as its clerk has been told that it's queued" {
+  with_server(() => {
+    replies = simulate(only: [], () => tasks.map_index(3, i => {
+      lines = send("clerk-{i}", "ENTER 2027-02-01 2027-02-01 1 0 Maps\nTAKE simple 0")
+      brief(lines.lines()[1])
+    }))
+
+    expect replies.sorted() == List.filled_by(3, i => "OK {i + 1} simple standard held")
+  })
+}
+
+test "a shutdown tells a waiting caseworker, and doesn't wait for them" {
+  with_server(() => {
+    expect ask("ann", "TAKE simple") == ""
+    since = checkpoint()
+    send_sigterm()
+    expect since.exit_codes() == [0]
+    expect checkpoint().at - since.at < 2_000
+    expect receive("ann") == "ERR stopping"
   })
 }
 

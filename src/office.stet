@@ -14,7 +14,7 @@ pub type Refusal =
   | holding    // The caseworker already holds a request.
   | unheld     // The caseworker doesn't hold that request.
 
-pub data Report { length: Int, oldest: Place? }
+pub data Report { length: Size, oldest: Place? }
 
 pub type Office {
   pub readonly requests: Map<Number, Request> = Map(),
@@ -185,6 +185,8 @@ fn Office.find_held(self, caseworker: Caseworker, number: Number) -> Request {
 
 // ## Supervisors
 
+pub fn Office.length(self, track: Track) -> Size { @queue(track).length() }
+
 pub fn Office.report(self, track: Track) -> Report {
   claim result.length == @requests.values().count(request => request.is_queued_in(track))
 
@@ -201,7 +203,7 @@ pub fn Office.report(self, track: Track) -> Report {
     }
   }
 
-  Report { length: @queue(track).length(), oldest: @queue(track).oldest() }
+  Report { length: @length(track), oldest: @queue(track).oldest() }
 }
 
 // ## Storing requests

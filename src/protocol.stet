@@ -9,7 +9,7 @@ pub type Message =
   | enter(Intake)
   | perfect(Number, Date)
   | expedite(Number)
-  | take_next(Track)
+  | take_next(Track, timeout: Duration)
   | finish(Number)
   | hand_back(Number)
   | show(Number)
@@ -31,7 +31,12 @@ pub fn parse(line: [u8], today: Date) -> Message fails BadLine {
       :perfect(parse_number(number), parse_date(date, today))
     }
     "EXPEDITE" => :expedite(parse_number(only(arguments)))
-    "TAKE" => :take_next(parse_track(only(arguments)))
+    "TAKE" => match arguments {
+      [track] => :take_next(parse_track(track), forever)
+      [track, seconds] =>
+        :take_next(parse_track(track), Duration.from_seconds(parse_count(seconds)))
+      else => fail BadLine.syntax
+    }
     "FINISH" => :finish(parse_number(only(arguments)))
     "RETURN" => :hand_back(parse_number(only(arguments)))
     "SHOW" => :show(parse_number(only(arguments)))

@@ -5,6 +5,9 @@ test "a malformed argument is a syntax error" {
     "SHOW",
     "SHOW 1 2",
     "SHOW -1",
+    "TAKE",
+    "TAKE simple -1",
+    "TAKE simple 1 2",
     "REPORT urgent",
     "EXPEDITE x",
     "PERFECT 1",

@@ -37,7 +37,7 @@ pub spec fn Queue.has(self, place: Place) -> Bool {
   if place.is_expedited { @expedited.has(key) } else { @standard.has(key) }
 }
 
-pub fn Queue.length(self) -> Int { @expedited.size + @standard.size }
+pub fn Queue.length(self) -> Size { @expedited.size + @standard.size }
 
 pub fn Queue.add(edit self, place: Place) {
   claim every other: Place { @has(other) == (other == place or (old self).has(other)) }

@@ -5,11 +5,12 @@ import tasks
 import time { Date }
 import zone { Zone }
 import server/listener
+import server/waiters
 import ./engine
-import ./lobby
+import ./lobby { Lobby }
 import ./office { Refusal }
 import ./protocol { BadLine }
-import ./request { Caseworker, Request }
+import ./request { Caseworker, Request, Track }
 
 const max_line_size = 4_096
 
@@ -27,12 +28,18 @@ pub fn handle_connection(edit connection: listener.Connection, time_zone: Zone) 
   loop {
     connection.mark_idle()  // A shutdown doesn't wait for a connection that is between requests.
     line = connection.read_line(max_line_size)
-    reply = respond(visit.caseworker, line, time_zone.to_local(Clock.now()).date) catch e {
+    reply = respond(
+      edit connection,
+      visit.caseworker,
+      line,
+      time_zone.to_local(Clock.now()).date,
+    ) catch e {
       match e {
         // The client may be speaking another protocol, so its later lines mustn't run as commands.
         BadLine(:unknown) => return connection.send("ERR unknown\n")
         BadLine(reason) => "ERR {reason.name}"
         Refusal(reason) => "ERR {reason.name}"
+        listener.EndReason(reason) => fail reason
         error.Error(failure) => {
           Log.line("the saved state is unavailable: {failure}")
           if not failure.had_no_effect() { return connection.send("ERR unconfirmed\n") }
@@ -45,17 +52,64 @@ pub fn handle_connection(edit connection: listener.Connection, time_zone: Zone) 
   }
 }
 
-fn respond(caseworker: Caseworker, line: [u8], today: Date) -> Text {
+fn respond(
+  edit connection: listener.Connection,
+  caseworker: Caseworker,
+  line: [u8],
+  today: Date,
+) -> Text {
   match protocol.parse(line, today) {
     :enter(intake) => confirm(engine.execute(:enter(intake)))
     :perfect(number, date) => confirm(engine.execute(:perfect(number, date)))
     :expedite(number) => confirm(engine.execute(:expedite(number)))
-    :take_next(track) => confirm(engine.execute(:take_next(caseworker, track)))
+    :take_next(track, timeout) => confirm(wait_to_take(edit connection, caseworker, track, timeout))
     :finish(number) => confirm(engine.execute(:finish(caseworker, number)))
     :hand_back(number) => confirm(engine.execute(:hand_back(caseworker, number)))
     :show(number) => confirm(engine.find_request(number))
     :report(track) => "OK {protocol.describe_report(engine.report(track), today)}"
   }
+}
+
+// `wait_in_queue` can't pass a failure on, so one comes out as its result.
+type Attempt = taken(Request) | refused(Refusal) | failed(error.Error)
+
+fn wait_to_take(
+  edit connection: listener.Connection,
+  caseworker: Caseworker,
+  track: Track,
+  timeout: Duration,
+) -> Request {
+  // Tell them now, and not after a wait that could only end in this refusal.
+  if engine.is_holding(caseworker) { fail Refusal.holding }
+
+  attempt = waiters.wait_in_queue(
+    edit connection,
+    [track.name],
+    timeout,
+    waiters.WaitOptions {},
+    query => Lobby.answer_waiter(track, query),
+    _ => try_to_take(caseworker, track),
+  )
+  match attempt {
+    some(:taken(request)) => request
+    some(:refused(refusal)) => fail refusal
+    some(:failed(failure)) => fail failure
+    none if listener.is_stopping() => fail listener.EndReason.draining
+    none => fail Refusal.empty
+  }
+}
+
+// Returns none if another caseworker got there first, so that this one goes on waiting.
+fn try_to_take(caseworker: Caseworker, track: Track) -> Attempt? {
+  request = engine.execute(:take_next(caseworker, track)) catch e {
+    return match e {
+      Refusal(:empty) => none
+      Refusal(refusal) => :refused(refusal)
+      error.Error(failure) => :failed(failure)
+    }
+  }
+
+  :taken(request)
 }
 
 fn confirm(request: Request) -> Text { "OK {protocol.describe(request)}" }
@@ -65,6 +119,7 @@ pub fn send_goodbye(socket: net.Conn, reason: listener.EndReason) {
   match reason {
     :full => _ = Net.write(socket, "ERR busy\n")
     :too_long => _ = Net.write(socket, "ERR long\n")
-    :draining | :idle | :stopped(_) | :closed | :aborted => {}
+    :draining => _ = Net.write(socket, "ERR stopping\n")
+    :idle | :stopped(_) | :closed | :aborted => {}
   }
 }
