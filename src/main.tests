@@ -302,3 +302,41 @@ test "a request that can't be saved is refused, and lookups go on" {
     expect ask("clerk", "SHOW 2") == "ERR missing"
   })
 }
+
+// `simulate` runs each of these many times, with a crash, a power loss, a full disk or a failed
+// sync at each write in turn.
+test "whatever fails, what a clerk was told is kept" {
+  with_server(() => {
+    expect ask("clerk", "ENTER 2027-02-01 - 1 0 Maps") == "OK 1 simple standard incomplete"
+    lines = ["PERFECT 1 2027-02-02", "EXPEDITE 1", "ENTER 2027-02-01 - 500 0 Deeds"]
+    replies = simulate(() => lines.map(line => ask(line, line)))
+
+    (first, second) = (ask("boss", "SHOW 1"), ask("boss", "SHOW 2"))
+    expect first.starts_with("OK 1 simple ")
+    expect_matches(replies[0], first.ends_with(" queued"))
+    expect_matches(replies[1], first.contains(" expedited "))
+    expect_matches(replies[2], second == "OK 2 complex standard incomplete")
+  })
+}
+
+test "whatever fails, a request is either finished or back at the front of its queue" {
+  with_server(() => {
+    for date in ["2027-02-01", "2027-02-02"] { enter(date) }
+    reply = simulate(() => {
+      _ = ask("ann", "TAKE simple")
+      finished = ask("ann", "FINISH 1")
+      close("ann")
+      finished
+    })
+
+    wait(5s)
+    is_finished = ask("boss", "SHOW 1") == "OK 1 simple standard finished"
+    expect_matches(reply, is_finished)
+    expect ask("bo", "TAKE simple 0") == "OK {if is_finished { 2 } else { 1 }} simple standard held"
+  })
+}
+
+// After `ERR unconfirmed`, or no reply, a change may or may not have been made.
+fn expect_matches(reply: Str, was_made: Bool) {
+  if reply is not "" | "ERR unconfirmed" { expect was_made == reply.starts_with("OK ") }
+}
