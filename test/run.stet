@@ -1,20 +1,87 @@
-// Checks the built server with real sockets and a real disk. It runs in an empty folder, with the
-// program's path in PROGRAM and a free port in PORT.
+// Checks the built server with real sockets and a real disk, under load and across a kill. It runs
+// in an empty folder, with the program's path in PROGRAM and a free port in PORT.
 import exec
 import net
 import settings
+import tasks
+import server/listener
+
+const clients = 200
+const requests_each = 50
+const requests = clients * requests_each
+const max_line_size = 4_096
 
 fn main() {
-  program = Env.get("PROGRAM") else panic("PROGRAM isn't set")
   port = settings.port("PORT") else panic("PORT isn't set")
+
+  crashing = start_server(port)
+  _ = tasks.map_index(clients, clerk => enter_requests(port, clerk))
+  visit(port, ann => {
+    check(ask(edit ann, "TAKE simple"), "OK ")
+    _ = exec.stop(crashing, :kill, 10s)
+  })
+
+  server = start_server(port)
+  visit(port, boss => check(ask(edit boss, "REPORT simple"), "OK length={requests} "))
+  finished = tasks.map_index(clients, _ => work_until_empty(port)).flat_map(numbers => numbers)
+  if finished.sorted() != List.filled_by(requests, i => i + 1) {
+    panic("the requests weren't each finished once")
+  }
+
+  visit(port, clerk => {
+    longest = "ENTER 2020-01-01 - {Int.max_value()} {Int.max_value()} ".pad_end(max_line_size, 'x')
+    check(ask(edit clerk, longest), "OK {requests + 1} complex ")
+    check(ask(edit clerk, "{longest}x"), "ERR long")
+  })
+
+  if exec.stop(server, :term, 10s) is not :exited(0) { panic("the server didn't stop cleanly") }
+}
+
+fn start_server(port: net.Port) -> exec.Child {
+  program = Env.get("PROGRAM") else panic("PROGRAM isn't set")
   command = exec.any_program(program, ["--listen", "127.0.0.1:{port}"])
   :started(server) = exec.start(command, exec.Start { output: :pipe, error: :inherit })
     else panic("the server didn't start")
   if Exec.stream(server, :output)?.next() is none { panic("the server didn't start") }
+  server
+}
 
-  clerk = net.connect("127.0.0.1", port)
-  clerk.add("ENTER 2020-01-01 - 1 0 Maps\n".bytes)
-  if not (clerk.next() else []).starts_with("OK 1 simple") { panic("the request wasn't entered") }
+fn enter_requests(port: net.Port, clerk: Int) {
+  visit(port, connection => {
+    for i in 0..requests_each {
+      day = 1 + (clerk + i) % 28
+      check(ask(edit connection, "ENTER 2020-01-01 2020-02-{day.zero_pad(2)} 1 0 Maps"), "OK ")
+    }
+  })
+}
 
-  if exec.stop(server, :term, 10s) is not :exited(0) { panic("the server didn't stop cleanly") }
+// Returns the numbers of the requests that this caseworker finished.
+fn work_until_empty(port: net.Port) -> List<Int> {
+  var finished = List<Int>()
+  visit(
+    port,
+    connection => loop {
+      reply = ask(edit connection, "TAKE simple 0")
+      if reply == "ERR empty" { return }
+      number = reply.words().get(1)?.to_int() else panic("TAKE got {reply}")
+      check(ask(edit connection, "FINISH {number}"), "OK {number} simple standard finished")
+      finished.push(number)
+    },
+  )
+  finished
+}
+
+fn visit(port: net.Port, talk: fn(edit listener.Connection) fails listener.EndReason) {
+  socket = net.connect("127.0.0.1", port)
+  var connection = listener.wrap_outgoing(socket.id(), 60s)
+  talk(edit connection)
+}
+
+fn ask(edit connection: listener.Connection, line: Str) -> Text {
+  connection.send("{line}\n")
+  connection.read_line(2 * max_line_size).utf8_lossy()
+}
+
+fn check(reply: Str, start: Str) {
+  if not reply.starts_with(start) { panic("expected {start}, and got {reply}") }
 }
