@@ -177,12 +177,16 @@ test "a request that's abandoned while the disk is full goes back once there's r
   })
 }
 
-test "a caseworker who works in silence for a day keeps the request" {
+test "a silent client is disconnected, unless it holds a request" {
   with_server(() => {
     enter("2027-02-01")
     expect ask("ann", "TAKE simple") == "OK 1 simple standard held"
+    expect ask("ann", "RETURN 2") == "ERR missing"
     wait(24h)
+    expect write_bytes("clerk", "", 1s).is_closed()
     expect ask("ann", "FINISH 1") == "OK 1 simple standard finished"
+    wait(31m)
+    expect write_bytes("ann", "", 1s).is_closed()
   })
 }
 

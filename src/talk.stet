@@ -11,12 +11,12 @@ import ./lobby { Lobby }
 import ./office { Refusal }
 import ./protocol { BadLine }
 import ./request { Caseworker, Request, Track }
+import ./state { Command }
 
 const max_line_size = 4_096
 
 pub const options: listener.Options = listener.Options {
-  // A caseworker may be silent for days while they work. TCP keepalive drops a dead peer.
-  idle_timeout: forever,
+  idle_timeout: 30m,
   read_timeout: 1m,
   shutdown_timeout: 4s,
   files_per_connection: 0,
@@ -62,12 +62,24 @@ fn respond(
     :enter(intake) => confirm(engine.execute(:enter(intake)))
     :perfect(number, date) => confirm(engine.execute(:perfect(number, date)))
     :expedite(number) => confirm(engine.execute(:expedite(number)))
-    :take_next(track, timeout) => confirm(wait_to_take(edit connection, caseworker, track, timeout))
-    :finish(number) => confirm(engine.execute(:finish(caseworker, number)))
-    :hand_back(number) => confirm(engine.execute(:hand_back(caseworker, number)))
+    :take_next(track, timeout) => {
+      request = wait_to_take(edit connection, caseworker, track, timeout)
+
+      // A caseworker may be silent for days while they work. TCP keepalive drops a dead peer.
+      connection.idle_timeout = forever
+      confirm(request)
+    }
+    :finish(number) => end_hold(edit connection, :finish(caseworker, number))
+    :hand_back(number) => end_hold(edit connection, :hand_back(caseworker, number))
     :show(number) => confirm(engine.find_request(number))
     :report(track) => "OK {protocol.describe_report(engine.report(track), today)}"
   }
+}
+
+fn end_hold(edit connection: listener.Connection, command: Command) -> Text {
+  request = engine.execute(command)
+  connection.idle_timeout = options.idle_timeout
+  confirm(request)
 }
 
 // `wait_in_queue` can't pass a failure on, so one comes out as its result.
