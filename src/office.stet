@@ -2,7 +2,7 @@
 must only panic explicitly
 
 import time { Date }
-import ./queue { Place, Queue, is_ahead }
+import ./queue { Place, Queue }
 import ./request { Caseworker, Intake, Number, Request, Track }
 
 pub type Refusal =
@@ -76,6 +76,16 @@ pub fn Office.enter(edit self, intake: Intake) -> Request {
   claim fails == (intake.perfected is some(date) and date < intake.received)
   claim if fails { identical(self, old self) }
 
+  // It records what the clerk gave, and queues the request if that includes a perfected date.
+  claim if succeeds {
+    (result.received, result.pages, result.offices)
+        == (intake.received, intake.pages, intake.offices)
+      and result.perfected == intake.perfected
+      and result.subject == intake.subject
+      and not result.is_expedited
+      and (result.stage is :queued) == (intake.perfected is not none)
+  }
+
   // It never takes another request's number.
   claim if succeeds {
     not (old @requests).has(result.number) and changed_only(old self, self, result)
@@ -125,6 +135,13 @@ pub fn Office.expedite(edit self, number: Number) -> Request {
 
 // ## Caseworkers
 
+// The order, stated on requests so that it doesn't rely on `place_of`.
+spec fn goes_before(a: Request, b: Request) -> Bool {
+  a_date = a.perfected else return false
+  b_date = b.perfected else return false
+  (not a.is_expedited, a_date, a.number) < (not b.is_expedited, b_date, b.number)
+}
+
 pub fn Office.take_next(edit self, caseworker: Caseworker, track: Track) -> Request {
   // A free caseworker always gets a request if the track has one.
   claim succeeds
@@ -141,11 +158,7 @@ pub fn Office.take_next(edit self, caseworker: Caseworker, track: Track) -> Requ
   // Nobody jumps the queue: the request was ahead of all those that are left in its track.
   claim if succeeds {
     every _, other in @requests {
-      if other.is_queued_in(track) {
-        place_of((old @requests)[result.number]) is some(taken)
-          and place_of(other) is some(left)
-          and is_ahead(taken, left)
-      }
+      if other.is_queued_in(track) { goes_before(result, other) }
     }
   }
 
