@@ -14,3 +14,17 @@
 5. A request is never perfected before it was received, and isn't queued until it's perfected.
 6. Nothing that the server has confirmed is lost, even in a crash.
 7. A supervisor's report gives the true length of a queue and its truly oldest request, even when an expedited one is ahead of that.
+
+## Other rules
+- A report leaves out requests that are incomplete, held or finished. The age is in calendar days since the perfected date. It's negative if the server's clock has been set back before that date.
+- If a track's oldest requests share a date, the report names the one that would be taken first.
+- A request can be expedited at any time until it's finished, and doing so twice is harmless. If it's held, its caseworker keeps it, and it's expedited if it goes back.
+- Expedited requests are ordered among themselves by perfected date and number, and not by when they were expedited.
+- A caseworker who returns a request gets it again at their next `TAKE`, if it's still first.
+- A request needs a subject, which is UTF-8 with no control characters. Each run of spaces or tabs in it becomes one space.
+- Commands are in capitals, and a blank line isn't a command.
+- Sending the same `ENTER` twice makes two requests.
+- Finished requests are kept, so `SHOW` still finds them. When memory is nearly full, `ENTER` is refused, and the other commands go on.
+- Lines that are sent behind a `TAKE` run after its wait ends. A client that closes its sending side counts as gone.
+- A client that neither holds nor waits for a request is disconnected after 30 minutes of silence. Any client is disconnected after a minute of silence partway through a line.
+- An abandoned request goes back only once that has been saved. So while the disk is full it still shows as held, and later requests may be taken in the second or so after there's room again.
