@@ -190,6 +190,16 @@ test "a silent client is disconnected, unless it holds a request" {
   })
 }
 
+test "a holder who stalls partway through a line is disconnected, and the request goes back" {
+  with_server(() => {
+    enter("2027-02-01")
+    expect ask("ann", "TAKE simple") == "OK 1 simple standard held"
+    _ = write_bytes("ann", "FINISH 1", 1s)
+    wait(61s)
+    expect ask("boss", "SHOW 1") == "OK 1 simple standard queued"
+  })
+}
+
 test "a waiting caseworker gets a request that's entered, perfected, returned or abandoned" {
   with_server(() => {
     expect ask("ann", "TAKE simple") == ""
