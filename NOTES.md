@@ -9,7 +9,7 @@
 ## Rules that must always hold
 1. Nobody jumps the queue. A caseworker gets the first request of the track that they named: expedited ones first, then the earliest perfected date, then the lowest number.
 2. Two caseworkers never hold the same request, and a finished request is never handed out again.
-3. A request that isn't finished goes back to the place that it had in its queue.
+3. A request that isn't finished goes back to the place that it had in its queue. Once the server knows that its holder has gone, no later request is handed out ahead of it.
 4. A request's track depends only on its estimated pages and its offices to consult.
 5. A request is never perfected before it was received, and isn't queued until it's perfected.
 6. Nothing that the server has confirmed is lost, even in a crash.
@@ -27,4 +27,4 @@
 - Finished requests are kept, so `SHOW` still finds them. When memory is nearly full, `ENTER` is refused, and the other commands go on.
 - Lines that are sent behind a `TAKE` run after its wait ends. A client that closes its sending side counts as gone.
 - A client that neither holds nor waits for a request is disconnected after 30 minutes of silence. Any client is disconnected after a minute of silence partway through a line.
-- An abandoned request goes back only once that has been saved. So while the disk is full it still shows as held, and later requests may be taken in the second or so after there's room again.
+- An abandoned request goes back only once that has been saved. Until then it still shows as held, and a `TAKE` in either track waits for it. If it can't be saved, as on a full disk, the `TAKE` is refused as `unavailable`, even if its queue is empty.

@@ -44,6 +44,13 @@ pub fn execute(command: Command) -> Request {
   }
 }
 
+// An abandoned request may belong ahead of all that are queued, so it has to go back first.
+pub fn take_next(caseworker: Caseworker, track: Track) -> Request {
+  lobby.wait_for_sweep()
+  Lobby.note_taker(caseworker)
+  execute(:take_next(caseworker, track))
+}
+
 pub fn find_request(number: Number) -> Request {
   :request(found) = look_up(:request(number)) else panic(mismatch)
   found else fail Refusal.missing
@@ -79,23 +86,29 @@ fn call_all(calls: [Call]) -> List<Reply> {
 
 // Returns each request whose holder isn't connected. That one rule covers a disconnect, a restart,
 // and a request that was taken just as its connection ended. What can't be saved now is still
-// held, so the next call finds it again.
-pub fn return_abandoned() {
-  holds = all_holds() catch _ { return }
+// held, so the next sweep finds it again. Only one sweep may run at a time.
+pub fn sweep() {
+  Lobby.begin_sweep()
+  Lobby.end_sweep(return_abandoned())
+}
+
+// Its lookups also correct the lobby's lengths, if a caller was stopped before it could.
+pub fn keep_sweeping() {
+  while not tasks.is_canceled() {
+    lobby.wait_until_sweep_is_due(retry_interval)
+    sweep()
+  }
+}
+
+// Returns whether all of that was saved.
+fn return_abandoned() -> Bool {
+  holds = all_holds() catch _ { return false }
   calls = holds.filter_map((caseworker, number) => {
     if Lobby.is_present(caseworker) { return none }
     Call.execute(:hand_back(caseworker, number))
   })
 
-  if not calls.is_empty() { _ = call_all(calls) }
-}
-
-// Its lookups also correct the lobby's lengths, if a caller was stopped before it could.
-pub fn keep_returning_abandoned() {
-  while not tasks.is_canceled() {
-    lobby.wait_for_departure(retry_interval)
-    return_abandoned()
-  }
+  calls.is_empty() or call_all(calls).all(reply => reply is not :failed(_))
 }
 
 fn all_holds() -> Map<Caseworker, Number> {

@@ -1,28 +1,39 @@
-// Who is connected, and who is waiting for a request. None of this is saved, since no connection
-// outlasts a restart.
+// Who is connected, who is waiting for a request, and whether one may have been abandoned. None of
+// this is saved, since no connection outlasts a restart.
 must only panic explicitly
 
+import error
 import tasks
 import uuid
 import server/waiters { Waiters }
 import ./request { Caseworker, Track }
 import ./state { Lengths }
 
-const departure = tasks.Notify.new()
+const sweep_changed = tasks.Notify.new()
 
 pub shared port Lobby = Room {
   arrive,
   depart,
   is_present,
-  has_departure,
-  clear_departure,
+  note_taker,
+  sweep_status,
+  begin_sweep,
+  end_sweep,
+  retry_sweep,
   note_lengths,
   answer_waiter,
 }
 
+// A sweep returns every abandoned request to its queue. Nothing may be taken unless it's done.
+pub type SweepStatus = due | running | failed | done
+
 pub type Room {
   present: Set<Caseworker> = Set(),
-  someone_left: Bool = false,
+
+  // Those present who have ever tried to take a request, and so may hold one. Nobody joins them
+  // while a sweep is owed, so no stream of departures can keep caseworkers waiting for good.
+  takers: Set<Caseworker> = Set(),
+  sweep: SweepStatus = :due,         // All of the last run's holders have gone.
   waiting: Waiters = Waiters.new(),  // Each track's name is the key of its line.
 
   // A waiter can't ask the engine whether its turn has come, since that would wait. So this is the
@@ -57,17 +68,14 @@ fn Room.available(self, track: Track) -> Size {
 
 fn Room.arrive(edit self, caseworker: Caseworker) { @present.add(caseworker) }
 
+fn Room.note_taker(edit self, caseworker: Caseworker) { @takers.add(caseworker) }
+
 fn Room.depart(edit self, caseworker: Caseworker) {
   @present.swap_remove(caseworker)
-  @someone_left = true
-  departure.wake_all()
+  if @takers.swap_remove(caseworker) { @set_sweep(:due) }
 }
 
 fn Room.is_present(self, caseworker: Caseworker) -> Bool { @present.has(caseworker) }
-
-fn Room.has_departure(self) -> Bool { @someone_left }
-
-fn Room.clear_departure(edit self) { @someone_left = false }
 
 // However a connection ends, even in a panic, its Visit is dropped, and that runs the cleanup.
 pub unique type Visit { pub readonly caseworker: Caseworker } cleanup Lobby.depart(caseworker)
@@ -78,8 +86,40 @@ pub fn begin_visit() -> Visit {
   visit
 }
 
-// Waits until someone has left since the last call, or until the time is up.
-pub fn wait_for_departure(timeout: Duration) {
-  _ = departure.wait_until(timeout, () => Lobby.has_departure())
-  Lobby.clear_departure()
+// ## Sweeps
+
+fn Room.sweep_status(self) -> SweepStatus { @sweep }
+
+// A routine sweep, which no departure called for, holds nobody up.
+fn Room.begin_sweep(edit self) {
+  if @sweep is not :done { @set_sweep(:running) }
+}
+
+// If a taker left partway through, the sweep may have missed their request, so another stays due.
+fn Room.end_sweep(edit self, is_saved: Bool) {
+  if @sweep is :running {
+    @set_sweep(if is_saved { :done } else { :failed })
+  }
+}
+
+fn Room.retry_sweep(edit self) {
+  if @sweep is :failed { @set_sweep(:due) }
+}
+
+fn Room.set_sweep(edit self, status: SweepStatus) {
+  @sweep = status
+  sweep_changed.wake_all()
+}
+
+pub fn wait_until_sweep_is_due(timeout: Duration) {
+  _ = sweep_changed.wait_until(timeout, () => Lobby.sweep_status() is :due)
+}
+
+// Waits until each request whose holder has gone is back in its queue, and fails if one can't be.
+pub fn wait_for_sweep() {
+  Lobby.retry_sweep()  // The disk may have recovered since the last one failed.
+  _ = sweep_changed.wait_until(forever, () => Lobby.sweep_status() is :done | :failed)
+  if Lobby.sweep_status() is not :done {
+    fail error.unavailable("an abandoned request can't be returned to its queue")
+  }
 }

@@ -29,7 +29,7 @@ fn main() {
 }
 
 fn serve(address: net.Address, time_zone: Zone) {
-  engine.return_abandoned()  // The last run's requests get their places back before any is taken.
+  engine.sweep()  // The last run's requests get their places back before anyone can look.
   has_listened = listener.serve(
     address.host,
     address.port,
@@ -37,7 +37,7 @@ fn serve(address: net.Address, time_zone: Zone) {
     port => Console.line("listening on {address.line_with_port(port)}"),
     connection => talk.handle_connection(edit connection, time_zone),
     talk.send_goodbye,
-    background: engine.keep_returning_abandoned,
+    background: engine.keep_sweeping,
   )
   if not has_listened { fail error.other("can't listen for clients") }
 }

@@ -142,7 +142,6 @@ test "a request goes back to its place however its holder's connection ends" {
     expect ask("ann", "TAKE simple") == "OK 1 simple standard held"
     expect ask("bo", "TAKE simple") == "OK 2 simple standard held"
     if each(true, false) { close("ann") } else { expect ask("ann", "BYE") == "ERR unknown" }
-    wait(10ms)
 
     expect ask("cy", "TAKE simple") == "OK 1 simple standard held"
     expect ask("bo", "FINISH 2") == "OK 2 simple standard finished"
@@ -174,6 +173,40 @@ test "a request that's abandoned while the disk is full goes back once there's r
 
     set_disk_fault(:ok)
     expect becomes_true(10s, () => ask("boss", "SHOW 1") == "OK 1 simple standard queued")
+  })
+}
+
+test "until an abandoned request can be saved, no later one is taken" {
+  with_server(() => {
+    for date in ["2027-02-01", "2027-02-02"] { enter(date) }
+    expect ask("ann", "TAKE simple") == "OK 1 simple standard held"
+    set_disk_fault(:full)
+    if each(true, false) {
+      close("ann")
+    } else {
+      power_loss()
+      start([])
+    }
+
+    wait(20s + 250ms * each(0..4))  // Room is made at each point between two of the server's tries.
+    expect ask("bo", "TAKE simple") == "ERR unavailable"
+    set_disk_fault(:ok)
+    expect ask("bo", "TAKE simple 0") == "OK 1 simple standard held"
+  })
+}
+
+test "a waiting caseworker gets an abandoned request, and not one that's entered before it's back" {
+  with_server(() => {
+    enter("2027-02-01")
+    expect ask("ann", "TAKE simple") == "OK 1 simple standard held"
+    expect ask("bo", "TAKE simple") == ""
+    set_disk_fault(:full)
+    close("ann")
+    wait(20s + 250ms * each(0..4))
+    set_disk_fault(:ok)
+
+    enter("2027-02-02")
+    expect receive("bo") == "OK 1 simple standard held"
   })
 }
 

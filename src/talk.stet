@@ -94,6 +94,8 @@ fn wait_to_take(
   // Tell them now, and not after a wait that could only end in this refusal.
   if engine.is_holding(caseworker) { fail Refusal.holding }
 
+  lobby.wait_for_sweep()  // A queue isn't empty if an abandoned request is on its way back.
+
   attempt = waiters.wait_in_queue(
     edit connection,
     [track.name],
@@ -113,7 +115,7 @@ fn wait_to_take(
 
 // Returns none if another caseworker got there first, so that this one goes on waiting.
 fn try_to_take(caseworker: Caseworker, track: Track) -> Attempt? {
-  request = engine.execute(:take_next(caseworker, track)) catch e {
+  request = engine.take_next(caseworker, track) catch e {
     return match e {
       Refusal(:empty) => none
       Refusal(refusal) => :refused(refusal)

@@ -63,7 +63,7 @@ fn serve() {
     _ => {},
     connection => handle_connection(edit connection, Zone.new_utc()),
     send_goodbye,
-    background: engine.keep_returning_abandoned,
+    background: engine.keep_sweeping,
   )
 }
 
@@ -119,6 +119,17 @@ test "the request of a caseworker who leaves goes at once to the next in line" {
     client("ann", 200, "TAKE simple", [leave]),
     client("bo", 300, "TAKE simple"),
   ]) == ["2 ann: OK 1 simple standard held", "15 bo: OK 1 simple standard held"]
+}
+
+test "a caseworker who asks just as a holder leaves gets that request, and not a later one or none" {
+  leave = Step { after_ms: 1_300, action: each(test_peers.Action.close, :reset, :shutdown) }
+  later_entries = each(List<Step>(), [say(0, entry(2))])
+  expect transcript([
+    client("clerk", 100, entry(1), later_entries),
+    client("ann", 200, "TAKE simple", [leave]),
+    client("bo", 300, "SHOW 9", [say(1_200, "TAKE simple 0")]),
+  ])
+    == ["2 ann: OK 1 simple standard held", "3 bo: ERR missing", "15 bo: OK 1 simple standard held"]
 }
 
 test "in a busy office where caseworkers give up and drop out, each request is finished once" {
