@@ -88,6 +88,11 @@ fn call_all(calls: [Call]) -> List<Reply> {
 // and a request that was taken just as its connection ended. What can't be saved now is still
 // held, so the next sweep finds it again. Only one sweep may run at a time.
 pub fn sweep() {
+  claim before return_abandoned() { Lobby.begin_sweep called }
+  claim before Lobby.end_sweep(is_saved) {
+    last return_abandoned() returned found and found == is_saved
+  }
+
   Lobby.begin_sweep()
   Lobby.end_sweep(return_abandoned())
 }
@@ -102,11 +107,40 @@ pub fn keep_sweeping() {
 
 // Returns whether all of that was saved.
 fn return_abandoned() -> Bool {
+  // It takes nothing from a caseworker who's still there.
+  claim before call_all(calls) {
+    every call in calls {
+      if call is :execute(command) {
+        command is :hand_back(caseworker, _) and Lobby.is_present(caseworker) returned false
+      }
+    }
+  }
+
+  // It reports success only once it has handed back the request of every holder who isn't.
+  claim if result {
+    last all_holds() returned holds and every caseworker, number in holds {
+      Lobby.is_present(caseworker) returned true or any call_all(calls) returned replies {
+        calls.has(:execute(:hand_back(caseworker, number)))
+          and every reply in replies { reply is not :failed(_) }
+      }
+    }
+  }
+
   holds = all_holds() catch _ { return false }
-  calls = holds.filter_map((caseworker, number) => {
-    if Lobby.is_present(caseworker) { return none }
-    Call.execute(:hand_back(caseworker, number))
-  })
+  var calls = List<Call>()
+  for caseworker, number in holds {
+    invariant every holder, held in holds {
+      _rest.has(holder)
+        or Lobby.is_present(holder) returned true
+        or calls.has(:execute(:hand_back(holder, held)))
+    }
+
+    invariant every call in calls {
+      call is :execute(:hand_back(holder, _)) and Lobby.is_present(holder) returned false
+    }
+
+    if not Lobby.is_present(caseworker) { calls.push(:execute(:hand_back(caseworker, number))) }
+  }
 
   calls.is_empty() or call_all(calls).all(reply => reply is not :failed(_))
 }

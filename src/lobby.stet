@@ -40,12 +40,34 @@ pub type Room {
   // latest that the engine has said. It decides only who tries to take, and not what they get.
   lengths: Lengths = Lengths {},
 }
+  // No taker leaves without a sweep coming due.
+  claim every method {
+    every caseworker in old @takers { @takers.has(caseworker) or @sweep is :due }
+  }
 
-pub fn Room.new() -> Room { Room {} }
+  // Only a sweep's end lets caseworkers take again, and only a sweep that began since it came due.
+  claim every method except [end_sweep] {
+    if @sweep is :done { old @sweep is :done }
+  }
+  claim every method except [begin_sweep] {
+    if @sweep is :running { old @sweep is :running }
+  }
+
+  // The waiters never go by an earlier reading than one that they've had.
+  claim every method { @lengths.commands_run >= old @lengths.commands_run }
+
+pub fn Room.new() -> Room {
+  claim result.sweep is :due
+
+  Room {}
+}
 
 // ## Waiting
 
 fn Room.note_lengths(edit self, lengths: Lengths) {
+  claim @lengths
+    == if lengths.commands_run >= old @lengths.commands_run { lengths } else { old @lengths }
+
   // The engine's callers may resume in any order.
   if lengths.commands_run < @lengths.commands_run { return }
   @lengths = lengths
@@ -68,11 +90,17 @@ fn Room.available(self, track: Track) -> Size {
 
 fn Room.arrive(edit self, caseworker: Caseworker) { @present.add(caseworker) }
 
-fn Room.note_taker(edit self, caseworker: Caseworker) { @takers.add(caseworker) }
+fn Room.note_taker(edit self, caseworker: Caseworker) {
+  claim @takers.has(caseworker)
+
+  @takers.add(caseworker)
+}
 
 fn Room.depart(edit self, caseworker: Caseworker) {
+  claim not @present.has(caseworker) and not @takers.has(caseworker)
+
   @present.swap_remove(caseworker)
-  if @takers.swap_remove(caseworker) { @set_sweep(:due) }
+  if @takers.swap_remove(caseworker) { set_status(edit @sweep, :due) }
 }
 
 fn Room.is_present(self, caseworker: Caseworker) -> Bool { @present.has(caseworker) }
@@ -92,22 +120,24 @@ fn Room.sweep_status(self) -> SweepStatus { @sweep }
 
 // A routine sweep, which no departure called for, holds nobody up.
 fn Room.begin_sweep(edit self) {
-  if @sweep is not :done { @set_sweep(:running) }
+  if @sweep is not :done { set_status(edit @sweep, :running) }
 }
 
 // If a taker left partway through, the sweep may have missed their request, so another stays due.
 fn Room.end_sweep(edit self, is_saved: Bool) {
+  claim (@sweep is :done) == (old @sweep is :done or (old @sweep is :running and is_saved))
+
   if @sweep is :running {
-    @set_sweep(if is_saved { :done } else { :failed })
+    set_status(edit @sweep, if is_saved { :done } else { :failed })
   }
 }
 
 fn Room.retry_sweep(edit self) {
-  if @sweep is :failed { @set_sweep(:due) }
+  if @sweep is :failed { set_status(edit @sweep, :due) }
 }
 
-fn Room.set_sweep(edit self, status: SweepStatus) {
-  @sweep = status
+fn set_status(edit sweep: SweepStatus, status: SweepStatus) {
+  sweep = status
   sweep_changed.wake_all()
 }
 

@@ -29,7 +29,10 @@ fn main() {
 }
 
 fn serve(address: net.Address, time_zone: Zone) {
-  engine.sweep()  // The last run's requests get their places back before anyone can look.
+  // The last run's requests get their places back before anyone can look.
+  claim before listener.serve(_, _, _, _, _, _, _) { engine.sweep returned _ }
+
+  engine.sweep()
   has_listened = listener.serve(
     address.host,
     address.port,

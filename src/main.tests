@@ -162,6 +162,18 @@ test "a restart returns the held requests, and not the finished ones" {
   })
 }
 
+test "after a restart, nobody can connect until the held requests are back" {
+  with_server(() => {
+    enter("2027-02-01")
+    expect ask("ann", "TAKE simple") == "OK 1 simple standard held"
+    power_loss()
+    start([])
+
+    set_disk_fault(:full, optional: true)  // It's now too late to return it.
+    expect ask("boss", "REPORT simple") == "OK length=1 oldest=1 age_days=28"
+  })
+}
+
 test "a request that's abandoned while the disk is full goes back once there's room" {
   with_server(() => {
     enter("2027-02-01")

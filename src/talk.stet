@@ -24,6 +24,13 @@ pub const options: listener.Options = listener.Options {
 }
 
 pub fn handle_connection(edit connection: listener.Connection, time_zone: Zone) {
+  // Nothing is taken while a sweep is owed, or by someone whose leaving wouldn't call for one.
+  claim before engine.execute(command) {
+    if command is :take_next(caseworker, _) {
+      last Lobby.sweep_status() returned :done and Lobby.note_taker(caseworker) called
+    }
+  }
+
   visit = lobby.begin_visit()
   loop {
     connection.mark_idle()  // A shutdown doesn't wait for a connection that is between requests.
