@@ -216,6 +216,15 @@ pub fn Office.report(self, track: Track) -> Report {
     }
   }
 
+  // Of those that share its date, it's the one that would be taken first.
+  claim if result.oldest is some(oldest) {
+    every _, other in @requests {
+      if other.is_queued_in(track) and other.perfected == oldest.perfected {
+        not goes_before(other, @requests[oldest.number])
+      }
+    }
+  }
+
   Report { length: @length(track), oldest: @queue(track).oldest() }
 }
 

@@ -67,12 +67,14 @@ pub fn Queue.first(self) -> Place? {
   @front(true) else @front(false)
 }
 
-// Returns a place with the earliest perfected date, which may be behind expedited ones.
+// Returns the first place of those with the earliest date, which may be behind expedited ones.
 pub fn Queue.oldest(self) -> Place? {
   claim if result is some(oldest) { @has(oldest) }
   claim every other: Place {
     if @has(other) {
-      result is some(oldest) and oldest.perfected <= other.perfected
+      result is some(oldest)
+        and oldest.perfected <= other.perfected
+        and not (oldest.perfected == other.perfected and is_ahead(other, oldest))
     }
   }
 

@@ -23,3 +23,9 @@ test "expedited requests come first, then earlier dates, then lower numbers" {
 
   expect queue.length() == 0 and queue.first() is none and queue.oldest() is none
 }
+
+test "on a tie of dates, the oldest is the one that would be taken first" {
+  var queue = Queue()
+  for added in [place(false, 1, 1), place(true, 1, 3), place(true, 1, 2)] { queue.add(added) }
+  expect queue.oldest() == place(true, 1, 2)
+}

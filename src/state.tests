@@ -122,6 +122,7 @@ test "the state agrees with a plain list of files" (steps: [Step; 60]) {
       expect report.length == queue.size
       expect report.oldest?.perfected
         == queue.filter_map(file => file.perfected).min().map(day => date(day))
+      expect report.oldest?.number == queue.sorted_by(file => file.perfected else 0).first()?.number
     }
   }
 }
