@@ -55,7 +55,7 @@ pub type Office {
 
 // A request never changes track, loses its date or its priority, passes straight from one
 // caseworker to another, is finished without being held, or comes back once it's finished.
-spec fn is_unharmed(was: Request, now: Request) -> Bool {
+pub spec fn is_unharmed(was: Request, now: Request) -> Bool {
   now.track() == was.track()
     and (was.perfected is none or now.perfected == was.perfected)
     and (now.is_expedited or not was.is_expedited)
@@ -136,7 +136,7 @@ pub fn Office.expedite(edit self, number: Number) -> Request {
 // ## Caseworkers
 
 // The order, stated on requests so that it doesn't rely on `place_of`.
-spec fn goes_before(a: Request, b: Request) -> Bool {
+pub spec fn goes_before(a: Request, b: Request) -> Bool {
   a_date = a.perfected else return false
   b_date = b.perfected else return false
   (not a.is_expedited, a_date, a.number) < (not b.is_expedited, b_date, b.number)
@@ -280,7 +280,7 @@ fn place_of(request: Request) -> Place? {
 }
 
 // Whether `after` has this request, and all of the others just as they were in `before`.
-spec fn changed_only(before: Office, after: Office, request: Request) -> Bool {
+pub spec fn changed_only(before: Office, after: Office, request: Request) -> Bool {
   after.requests.get(request.number) == request and every other: Number {
     other == request.number or after.requests.get(other) == before.requests.get(other)
   }

@@ -6,7 +6,7 @@ must only panic explicitly
 import bytes { Bytes }
 import time { Date }
 import server/state_machine
-import ./office { Office, Refusal, Report }
+import ./office { Office, Refusal, Report, changed_only, goes_before, is_unharmed }
 import ./request { Caseworker, Intake, Number, Request, Track }
 
 pub type State { office: Office = Office(), commands_run: Int = 0 }
@@ -56,6 +56,23 @@ pub fn State.new() -> State { State {} }
 
 // Returns the request that the command changed, as it now is.
 pub fn State.execute(edit self, command: Command) -> Request fails Refusal {
+  // It's refused exactly when it should be, for the right reason, and then changes no request.
+  claim fails == (refusal_of(old @office, command) is not none)
+  claim if fails refusal { refusal == refusal_of(old @office, command) }
+  claim if fails { identical(@office, old @office) }
+
+  // Otherwise it does what was asked, to that request alone.
+  claim if succeeds { is_outcome(old @office, command, result) }
+  claim if succeeds { changed_only(old @office, @office, result) }
+
+  // No request is lost or comes to any harm, even by a command that's added later.
+  claim every number, was in old @office.requests {
+    @office.requests.get(number) is some(now) and is_unharmed(was, now)
+  }
+
+  // The lobby relies on this to tell which of two readings is the later.
+  claim @commands_run > old @commands_run
+
   @commands_run += 1
   match command {
     :enter(intake) => @office.enter(intake)
@@ -68,6 +85,21 @@ pub fn State.execute(edit self, command: Command) -> Request fails Refusal {
 }
 
 pub fn State.look_up(self, query: Query) -> Finding {
+  claim match query {
+    :request(number) => result is :request(found) and found == @office.requests.get(number)
+    :report(track) => result is :report(found) and found == @office.report(track)
+    :is_holding(caseworker) =>
+      result is :is_holding(found) and found == holds_any(@office, caseworker)
+    :holds => result is :holds(found) and every caseworker: Caseworker, number: Number {
+      (found.get(caseworker) == number)
+        == (@office.requests.get(number)?.stage == :held(caseworker))
+    }
+    :lengths => result is :lengths(found)
+      and found.simple == count_queued(@office, :simple)
+      and found.complex == count_queued(@office, :complex)
+      and found.commands_run == @commands_run
+  }
+
   match query {
     :request(number) => :request(@office.requests.get(number))
     :report(track) => :report(@office.report(track))
@@ -79,4 +111,71 @@ pub fn State.look_up(self, query: Query) -> Finding {
       commands_run: @commands_run,
     })
   }
+}
+
+// ## The terms of those claims
+
+// These look only at the requests, and not at the queues or the holds that index them.
+spec fn refusal_of(office: Office, command: Command) -> Refusal? {
+  match command {
+    :enter(intake) => if intake.perfected is some(date) and date < intake.received {
+      :early
+    } else {
+      none
+    }
+    :perfect(number, date) => {
+      was = office.requests.get(number) else return :missing
+      if was.perfected is not none { return :perfected }
+      if date < was.received { :early } else { none }
+    }
+    :expedite(number) => {
+      was = office.requests.get(number) else return :missing
+      if was.stage is :finished { :finished } else { none }
+    }
+    :take_next(caseworker, track) => {
+      if holds_any(office, caseworker) { return :holding }
+      if any _, request in office.requests { request.is_queued_in(track) } { none } else { :empty }
+    }
+    :finish(caseworker, number) | :hand_back(caseworker, number) => {
+      was = office.requests.get(number) else return :missing
+      if was.stage == :held(caseworker) { none } else { :unheld }
+    }
+  }
+}
+
+// Whether `now` is what the command should make of a request, in that office.
+spec fn is_outcome(office: Office, command: Command, now: Request) -> Bool {
+  was = office.requests.get(now.number)
+    else return command is :enter(intake)
+      and (now.received, now.pages, now.offices) == (intake.received, intake.pages, intake.offices)
+      and now.perfected == intake.perfected
+      and now.subject == intake.subject
+      and not now.is_expedited
+      and now.stage is :incomplete | :queued
+      and every number, _ in office.requests { number < now.number }
+
+  match command {
+    :enter(_) => false
+    :perfect(number, date) => now.number == number
+      and date >= was.received
+      and now == Request { ..was, perfected: date, stage: :queued }
+    :expedite(number) => now == Request { ..was, is_expedited: true } and now.number == number
+    :take_next(caseworker, track) => was.is_queued_in(track)
+      and now == Request { ..was, stage: :held(caseworker) }
+      and every number, other in office.requests {
+        if number != now.number and other.is_queued_in(track) { goes_before(was, other) }
+      }
+    :finish(_, number) =>
+      was.stage is :held(_) and now == Request { ..was, stage: :finished } and now.number == number
+    :hand_back(_, number) =>
+      was.stage is :held(_) and now == Request { ..was, stage: :queued } and now.number == number
+  }
+}
+
+spec fn holds_any(office: Office, caseworker: Caseworker) -> Bool {
+  any _, request in office.requests { request.stage == :held(caseworker) }
+}
+
+spec fn count_queued(office: Office, track: Track) -> Int {
+  office.requests.values().count(request => request.is_queued_in(track))
 }
