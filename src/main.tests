@@ -395,6 +395,29 @@ test "whatever fails, a request is either finished or back at the front of its q
   })
 }
 
+test "whatever fails while a snapshot is saved or loaded, the office is as it was" {
+  with_server(() => {
+    for date in ["2027-02-01", "2027-02-02", "2027-02-03", "2027-02-04"] { enter(date) }
+    expect ask("clerk", "ENTER 2027-02-01 - 500 0 Deeds") == "OK 5 complex standard incomplete"
+    expect ask("clerk", "EXPEDITE 4") == "OK 4 simple expedited queued"
+    expect ask("ann", "TAKE simple") == "OK 4 simple expedited held"
+    expect ask("bo", "TAKE simple") == "OK 1 simple standard held"
+    expect ask("bo", "FINISH 1") == "OK 1 simple standard finished"
+    simulate(() => {
+      send_sigterm()
+      start([])
+    })
+
+    wait(5s)
+    expect ask("cy", "TAKE simple 0") == "OK 4 simple expedited held"
+    expect ask("di", "TAKE simple 0") == "OK 2 simple standard held"
+    expect ask("boss", "REPORT simple") == "OK length=1 oldest=3 age_days=26"
+    expect ask("boss", "SHOW 1") == "OK 1 simple standard finished"
+    expect ask("boss", "SHOW 5") == "OK 5 complex standard incomplete"
+    expect ask("boss", "ENTER 2027-02-01 - 1 0 Maps") == "OK 6 simple standard incomplete"
+  })
+}
+
 // After `ERR unconfirmed`, or no reply, a change may or may not have been made.
 fn expect_matches(reply: Str, was_made: Bool) {
   if reply is not "" | "ERR unconfirmed" { expect was_made == reply.starts_with("OK ") }

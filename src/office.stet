@@ -24,6 +24,7 @@ pub type Office {
   complex: Queue = Queue(),
 }
   claim every number, request in @requests { request.number == number and number <= @last_number }
+  claim @last_number == 0 or @requests.has(@last_number)  // So a snapshot needn't save it.
 
   // Each queued request is at its own place in its own track's queue, and nothing else is queued.
   claim every _, request in @requests {
@@ -68,6 +69,45 @@ pub spec fn is_unharmed(was: Request, now: Request) -> Bool {
 }
 
 pub fn Office.new() -> Office { Office {} }
+
+// Whether two offices agree in all that they hold. The order of a Map's entries doesn't count.
+pub spec fn Office.is_same_as(self, other: Office) -> Bool {
+  @requests == other.requests
+    and @holds == other.holds
+    and @last_number == other.last_number
+    and every track: Track, place: Place {
+      @queue(track).has(place) == other.queue(track).has(place)
+    }
+}
+
+pub proof fn requests_decide_all(a: Office, b: Office) {
+  require a.requests == b.requests
+  claim a.is_same_as(b)
+
+  prove every caseworker, number in a.holds { b.holds.get(caseworker) == number }
+  prove every caseworker, number in b.holds { a.holds.get(caseworker) == number }
+  prove a.holds == b.holds
+  prove a.last_number == b.last_number
+  prove every track: Track, place: Place {
+    a.queue(track).has(place) == b.queue(track).has(place)
+  } by {
+    queued_in_both(a, b, track, place)
+    queued_in_both(b, a, track, place)
+  }
+}
+
+proof fn queued_in_both(a: Office, b: Office, track: Track, place: Place) {
+  require a.requests == b.requests
+  claim if a.queue(track).has(place) { b.queue(track).has(place) }
+
+  if a.queue(track).has(place) {
+    prove a.requests.has(place.number)
+    prove b.requests.has(place.number)
+    spec request = b.requests[place.number]
+    prove request == a.requests[place.number]
+    prove place_of(request) == place and request.track() == track
+  }
+}
 
 // ## Clerks
 

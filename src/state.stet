@@ -3,6 +3,8 @@
 // end the whole server.
 must only panic explicitly
 
+part proofs/snapshot
+
 import bytes { Bytes }
 import time { Date }
 import server/state_machine
@@ -44,7 +46,8 @@ pub State is state_machine.InRows {
     for _, request in @office.requests { save(:request(request)) }
   }
 
-  fn restore(edit self, row: Row) {
+  // It's inline so that `through_rows` can prove that its own rows never make it panic.
+  inline fn restore(edit self, row: Row) {
     match row {
       :commands_run(count) => @commands_run = count
       :request(request) => @office.restore(request)
