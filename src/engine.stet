@@ -6,7 +6,7 @@ import server/state_machine
 import ./lobby { Lobby }
 import ./office { Refusal, Report }
 import ./request { Caseworker, Number, Request, Track }
-import ./state { Command, Finding, Query, State }
+import ./state { Command, Finding, Query, State, adds_request }
 
 const mismatch = "a reply matches its call"
 
@@ -29,9 +29,6 @@ pub fn run(folder: Path, serve: concurrent fn() fails error.Error) {
     serve,
   )
 }
-
-// When memory is short, new requests are refused, and work on the others goes on.
-fn adds_request(command: Command) -> Bool { command is :enter(_) }
 
 // ## Calls
 

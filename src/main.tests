@@ -362,6 +362,20 @@ test "a request that can't be saved is refused, and lookups go on" {
   })
 }
 
+test "a change whose sync fails is unconfirmed, and its connection is closed" {
+  with_server(() => {
+    enter("2027-02-01")
+    set_disk_fault(:error)
+    reply = write_bytes("ann", "TAKE simple\n", 2m)
+    expect reply.bytes() == "ERR unconfirmed\n" and reply.is_closed()
+
+    // Whether or not Ann took it, she has gone.
+    set_disk_fault(:ok)
+    wait(1m)
+    expect ask("bo", "TAKE simple 0") == "OK 1 simple standard held"
+  })
+}
+
 // `simulate` runs each of these many times, with a crash, a power loss, a full disk or a failed
 // sync at each write in turn.
 test "whatever fails, what a clerk was told is kept" {

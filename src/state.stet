@@ -26,6 +26,9 @@ pub type Command =
 
 pub Command is Bytes
 
+// When memory is short, new requests are refused, and work on the others goes on.
+pub fn adds_request(command: Command) -> Bool { command is :enter(_) }
+
 pub type Query = request(Number) | report(Track) | is_holding(Caseworker) | holds | lengths
 
 pub type Finding =
@@ -71,6 +74,11 @@ pub fn State.execute(edit self, command: Command) -> Request fails Refusal {
   // No request is lost or comes to any harm, even by a command that's added later.
   claim every number, was in old @office.requests {
     @office.requests.get(number) is some(now) and is_unharmed(was, now)
+  }
+
+  // Short memory refuses just the commands that would add a request.
+  claim if succeeds {
+    adds_request(command) == not (old @office.requests).has(result.number)
   }
 
   // The lobby relies on this to tell which of two readings is the later.

@@ -8,6 +8,7 @@ import ./engine { Engine }
 import ./lobby { Room }
 
 const port = 8090
+const max_connections = 10  // That's all that the simulated machine's file descriptors allow.
 
 with fake_net,
   Fs, Disk, FileInfo, FileControl = FakeDisk.new(),
@@ -130,6 +131,20 @@ test "a caseworker who asks just as a holder leaves gets that request, and not a
     client("bo", 300, "SHOW 9", [say(1_200, "TAKE simple 0")]),
   ])
     == ["2 ann: OK 1 simple standard held", "3 bo: ERR missing", "15 bo: OK 1 simple standard held"]
+}
+
+test "a full server tells a newcomer that it's busy, and drops no holder or waiter to make room" {
+  holder = client("ann", 200, "TAKE simple", [say(40_000, "RETURN 1")])
+  waiting = List.filled_by(max_connections - 2, i => client("waiter-{i}", 300 + i, "TAKE simple"))
+  expect transcript(
+    [client("clerk", 100, entry(1)), holder, client("bo", 30_000, "SHOW 1")] + waiting
+  )
+    == [
+      "2 ann: OK 1 simple standard held",
+      "300 bo: ERR busy",
+      "402 ann: OK 1 simple standard queued",
+      "402 waiter-0: OK 1 simple standard held",
+    ]
 }
 
 test "in a busy office where caseworkers give up and drop out, each request is finished once" {

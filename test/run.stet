@@ -1,5 +1,6 @@
-// Checks the built server with real sockets and a real disk, under load and across a kill. It runs
-// in an empty folder, with the program's path in PROGRAM and a free port in PORT.
+// Checks the built server with real sockets and a real disk, under load, across a kill and when
+// memory is short. It runs in an empty folder, with the program's path in PROGRAM and a free port
+// in PORT.
 import exec
 import net
 import settings
@@ -13,15 +14,19 @@ const max_line_size = 4_096
 
 fn main() {
   port = settings.port("PORT") else panic("PORT isn't set")
+  check_load(port)
+  check_short_memory(port)
+}
 
-  crashing = start_server(port)
+fn check_load(port: net.Port) {
+  crashing = start_server(port, "busy")
   _ = tasks.map_index(clients, clerk => enter_requests(port, clerk))
   visit(port, ann => {
     check(ask(edit ann, "TAKE simple"), "OK ")
     _ = exec.stop(crashing, :kill, 10s)
   })
 
-  server = start_server(port)
+  server = start_server(port, "busy")
   visit(port, boss => check(ask(edit boss, "REPORT simple"), "OK length={requests} "))
   finished = tasks.map_index(clients, _ => work_until_empty(port)).flat_map(numbers => numbers)
   if finished.sorted() != List.filled_by(requests, i => i + 1) {
@@ -34,14 +39,54 @@ fn main() {
     check(ask(edit clerk, "{longest}x"), "ERR long")
   })
 
+  stop_server(server)
+}
+
+fn check_short_memory(port: net.Port) {
+  server = start_server(port, "full", [exec.EnvVar { name: "STET_MEMORY", value: "32M" }])
+  visit(port, ann => {
+    check(ask(edit ann, "ENTER 2020-01-01 - 1 0 Maps"), "OK 1 ")
+    entered = 1 + fill_memory(edit ann)
+    if entered < 1_000 { panic("there was room for only {entered} requests") }
+
+    check(ask(edit ann, "SHOW {entered + 1}"), "ERR missing")
+    check(ask(edit ann, "PERFECT 1 2020-01-01"), "OK 1 simple standard queued")
+    check(ask(edit ann, "EXPEDITE 3"), "OK 3 simple expedited queued")
+    check(ask(edit ann, "TAKE simple"), "OK 3 simple expedited held")
+    check(ask(edit ann, "RETURN 3"), "OK 3 simple expedited queued")
+    check(ask(edit ann, "TAKE simple"), "OK 3 simple expedited held")
+    check(ask(edit ann, "FINISH 3"), "OK 3 simple expedited finished")
+    check(ask(edit ann, "REPORT simple"), "OK length={entered - 1} oldest=1 ")
+  })
+
+  stop_server(server)
+}
+
+// Enters large requests until one is refused, and returns how many weren't.
+fn fill_memory(edit clerk: listener.Connection) -> Int {
+  line = "ENTER 2020-01-01 2020-01-02 1 0 ".pad_end(max_line_size, 'x')
+  for entered in 0..20_000 {
+    reply = ask(edit clerk, line)
+    if reply == "ERR unavailable" { return entered }
+    check(reply, "OK ")
+  }
+
+  panic("requests of twice the memory limit were all accepted")
+}
+
+fn stop_server(server: exec.Child) {
   if exec.stop(server, :term, 10s) is not :exited(0) { panic("the server didn't stop cleanly") }
 }
 
-fn start_server(port: net.Port) -> exec.Child {
+fn start_server(port: net.Port, folder: Literal, variables: List<exec.EnvVar> = []) -> exec.Child {
   program = Env.get("PROGRAM") else panic("PROGRAM isn't set")
-  command = exec.any_program(program, ["--listen", "127.0.0.1:{port}"])
-  :started(server) = exec.start(command, exec.Start { output: :pipe, error: :inherit })
-    else panic("the server didn't start")
+  command = exec.any_program(program, ["--listen", "127.0.0.1:{port}", "--data", folder])
+  :started(server) = exec.start(command, exec.Start {
+    output: :pipe,
+    error: :inherit,
+    settings: variables,
+  }) else panic("the server didn't start")
+
   if Exec.stream(server, :output)?.next() is none { panic("the server didn't start") }
   server
 }
