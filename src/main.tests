@@ -4,6 +4,8 @@ import server/scenarios {
   becomes_true, checkpoint, close, move_clock, power_loss, send_sigterm, set_disk_fault, start,
   wait, write_bytes,
 }
+import ./model { File, Model, Step, Worker }
+import ./request { Track }
 
 with scenarios
 
@@ -409,6 +411,25 @@ test "whatever fails, a request is either finished or back at the front of its q
   })
 }
 
+test "whatever fails, the requests of holders who have gone are the next to be taken" {
+  with_server(() => {
+    for date in ["2027-02-01", "2027-02-02", "2027-02-03"] { enter(date) }
+    for holder in ["ann", "bo"] { expect ask(holder, "TAKE simple").ends_with(" held") }
+    turns = simulate(() => tasks.map(["ann", "bo"], holder => {
+      goodbye = ask(holder, "BYE")
+      (goodbye, ask("after {holder}", "TAKE simple 0"))
+    }))
+
+    // Each asks only once a holder has been sent away, so there's always one of those two for them.
+    if turns.all(((goodbye, _)) => goodbye == "ERR unknown") {
+      for (_, reply) in turns {
+        expect reply is "OK 1 simple standard held" | "OK 2 simple standard held"
+          or reply is "" | "ERR unavailable" | "ERR unconfirmed" | "ERR stopping"
+      }
+    }
+  })
+}
+
 test "whatever fails while a snapshot is saved or loaded, the office is as it was" {
   with_server(() => {
     for date in ["2027-02-01", "2027-02-02", "2027-02-03", "2027-02-04"] { enter(date) }
@@ -435,4 +456,110 @@ test "whatever fails while a snapshot is saved or loaded, the office is as it wa
 // After `ERR unconfirmed`, or no reply, a change may or may not have been made.
 fn expect_matches(reply: Str, was_made: Bool) {
   if reply is not "" | "ERR unconfirmed" { expect was_made == reply.starts_with("OK ") }
+}
+
+// ## Against the model
+
+// The model, with who is connected and who is waiting in line.
+type Floor {
+  model: Model = Model {},
+  connected: Set<Worker> = Set(),
+  line: List<(Worker, Track)> = [],
+}
+
+test "the server agrees with the model, as caseworkers wait and leave and it restarts" (
+  steps: [Step; 40],
+  loses_power: Bool,
+) {
+  with_server(() => {
+    var floor = Floor {}
+    floor.send(:enter(1, 2, false, false))
+    for step in steps {
+      match step {
+        :restart => {
+          if loses_power { power_loss() }
+          start([])
+          for worker in floor.connected.keys() { floor.leave(worker) }
+          close("clerk")
+        }
+        :leave(worker) => floor.leave(worker)
+        else => floor.send(step)
+      }
+
+      floor.serve_line()
+      for track in Track.all {
+        expect ask("clerk", "REPORT {track.name}") == report_on(floor.model.queue(track))
+      }
+    }
+  })
+}
+
+fn Floor.send(edit self, step: Step) {
+  (sender, line) = line_for(step)
+  if sender is some(worker) {
+    if @line.any(((waiter, _)) => waiter == worker) { return }  // It would only run after the wait.
+    @connected.add(worker)
+  }
+
+  reply = ask(if sender is some(worker) { "worker-{worker}" } else { "clerk" }, line)
+  if @model.apply(step) is some(number) {
+    expect reply == confirmation(@model.files[number - 1])
+  } else if step is :take_next(worker, track)
+      and not @model.files.any(file => file.holder == worker) {
+    expect reply == ""
+    @line.push((worker, track))
+  } else {
+    expect reply is "ERR missing" | "ERR early" | "ERR perfected" | "ERR finished" | "ERR holding"
+      | "ERR unheld"
+  }
+}
+
+fn Floor.leave(edit self, worker: Worker) {
+  if @connected.swap_remove(worker) { close("worker-{worker}") }
+  @line.retain(((waiter, _)) => waiter != worker)
+  _ = @model.apply(:leave(worker))
+}
+
+fn Floor.serve_line(edit self) {
+  for (worker, track) in replace(edit @line, []) {
+    if @model.apply(:take_next(worker, track)) is some(number) {
+      expect receive("worker-{worker}") == confirmation(@model.files[number - 1])
+    } else {
+      @line.push((worker, track))
+    }
+  }
+}
+
+// Returns the caseworker who sends it, or none for the clerk.
+fn line_for(step: Step) -> (Worker?, Text) {
+  match step {
+    :enter(received, perfected, is_long, has_many_offices) => {
+      date: Text = if perfected is some(day) { "2027-02-0{day}" } else { "-" }
+      pages = if is_long { 101 } else { 100 }
+      offices = if has_many_offices { 2 } else { 1 }
+      (none, "ENTER 2027-02-0{received} {date} {pages} {offices} Maps")
+    }
+    :perfect(number, day) => (none, "PERFECT {number} 2027-02-0{day}")
+    :expedite(number) => (none, "EXPEDITE {number}")
+    :take_next(worker, track) => (worker, "TAKE {track.name}")
+    :finish(worker, number) => (worker, "FINISH {number}")
+    :hand_back(worker, number) => (worker, "RETURN {number}")
+    :leave(_) | :restart => panic("that step has no line")
+  }
+}
+
+fn confirmation(file: File) -> Text {
+  priority = if file.is_expedited { "expedited" } else { "standard" }
+  "OK {file.number} {file.track.name} {priority} {stage_of(file)}"
+}
+
+fn stage_of(file: File) -> Text {
+  if file.is_finished { return "finished" }
+  if file.holder is not none { return "held" }
+  if file.perfected is none { "incomplete" } else { "queued" }
+}
+
+fn report_on(queue: [File]) -> Text {
+  oldest = queue.min_by(file => file.perfected else 0) else return "OK length=0 oldest=- age_days=-"
+  "OK length={queue.size} oldest={oldest.number} age_days={29 - (oldest.perfected else 0)}"
 }
