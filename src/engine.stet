@@ -43,6 +43,9 @@ pub fn execute(command: Command) -> Request {
 
 // An abandoned request may belong ahead of all that are queued, so it has to go back first.
 pub fn take_next(caseworker: Caseworker, track: Track) -> Request {
+  // It looks again for each try, since a holder may have left while this caseworker waited.
+  claim before execute(_) { last Lobby.sweep_status() returned :done }
+
   lobby.wait_for_sweep()
   Lobby.note_taker(caseworker)
   execute(:take_next(caseworker, track))

@@ -169,9 +169,13 @@ test "after a restart, nobody can connect until the held requests are back" {
     enter("2027-02-01")
     expect ask("ann", "TAKE simple") == "OK 1 simple standard held"
     power_loss()
+    set_disk_fault(:slow(500ms))
     start([])
 
-    set_disk_fault(:full, optional: true)  // It's now too late to return it.
+    // Unless the return was saved by the time that it listened, this undoes it for good.
+    power_loss()
+    set_disk_fault(:full)
+    start([])
     expect ask("boss", "REPORT simple") == "OK length=1 oldest=1 age_days=28"
   })
 }
@@ -190,9 +194,10 @@ test "a request that's abandoned while the disk is full goes back once there's r
   })
 }
 
-test "until an abandoned request can be saved, no later one is taken" {
+test "until an abandoned request can be saved, nobody gets a later one or hears that there's none" {
   with_server(() => {
-    for date in ["2027-02-01", "2027-02-02"] { enter(date) }
+    enter("2027-02-01")
+    if each(true, false) { enter("2027-02-02") }
     expect ask("ann", "TAKE simple") == "OK 1 simple standard held"
     set_disk_fault(:full)
     if each(true, false) {
