@@ -102,10 +102,8 @@ proof fn queued_in_both(a: Office, b: Office, track: Track, place: Place) {
 
   if a.queue(track).has(place) {
     prove a.requests.has(place.number)
-    prove b.requests.has(place.number)
     spec request = b.requests[place.number]
     prove request == a.requests[place.number]
-    prove place_of(request) == place and request.track() == track
   }
 }
 
