@@ -39,7 +39,7 @@ Each command is one line, and gets one line in reply. Here `>` marks what a clie
 | `SHOW number` | Shows a request |
 | `REPORT track` | Gives the queue's length, and the number and age of its oldest request, or `-` if it's empty |
 
-A caseworker is one connection, and holds one request at a time. **If the connection ends or the server restarts, that request goes back to its place.** Waiting caseworkers are served in the order that they asked.
+A caseworker is one connection, and holds one request at a time. **If the connection ends or the server restarts, that request goes back to its place.** From when the server notices, nobody is given a later request ahead of it. Waiting caseworkers are served in the order that they asked.
 
 A refusal is `ERR` and a word. These change nothing, and leave the connection open:
 
@@ -59,15 +59,40 @@ The connection is closed after `unknown` (the line isn't a command), `long` (it'
 
 ## What's proved
 
-These are about the office's rules, in src/office.stet, src/queue.stet and src/request.stet.
+**The office's rules,** for every command and query on the saved state (src/state.stet, src/office.stet, src/queue.stet and src/request.stet). These proofs begin after a line has been parsed, and end before its reply is worded.
 
+- Each command does what the table says, and changes no other request. It's refused exactly when it should be, with the right word from `early` to `unheld`, and then changes no request. The wait before `empty` is only tested.
 - A caseworker who holds nothing gets a request whenever their track has one queued, and it's ahead of every other there. The order has no ties.
 - A request has one holder at most, and never passes from one caseworker to another without going back to the queue. Only its holder can finish or return it, and a finished request stays finished.
-- A returned request is queued again with the track, priority, date and number that it had. No command removes a request or uses its number again.
+- A returned request is queued again with the track, priority, date and number that it had. No command removes a request, and a new one gets a higher number than all the others.
 - The track depends only on the pages and the offices, by the limits above, and never changes.
 - A request is never perfected before it was received, and is never queued, held or finished without a perfected date.
-- A report's length is the number of requests queued in that track, and none of them was perfected before the one that it calls oldest.
+- A report's length is the number of requests queued in that track, and none of them was perfected before the one that it calls oldest. Of those that share its date, it's the one that would be taken first.
+- The commands that are marked to be refused when memory is short are just those that add a request. The refusal itself is only tested.
+
+**Snapshots** (src/proofs/snapshot.stet). Restoring a snapshot's rows in order gives back the same requests, holders, queues and next number. Each row and each logged command reads back from its bytes as it was written. Getting those bytes to the disk and back is server/state_machine's job, which is only tested here.
+
+**Abandoned requests** (src/lobby.stet, src/engine.stet, src/talk.stet and src/main.stet). A *sweep* returns them to their queues. Each of these steps is proved by itself. That together they let no later request go ahead, however connections and sweeps overlap, is only tested.
+
+- A sweep is due at a start, and whenever the lobby is told that someone has left who tried to take a request. Only one that began after that, and succeeded, settles it.
+- Before each try to take a request, the server looks, and goes on only if no sweep is owed.
+- A sweep succeeds only if it has handed back each request whose holder it found gone, with no failure to save. It hands back no other.
+- The server tries a sweep before it listens.
+- The queue lengths that wake the waiting caseworkers are never replaced by earlier ones.
 
 ## What's only tested
 
-Everything else: parsing lines and wording replies, the age in days, that each command reaches the right rule, waiting and its order, returning a request after a disconnect or a restart, and that confirmed changes survive a crash, a power failure or a bad disk. The tests use a plain model of the office, scripted clients, simulated faults, and the built server with 200 clients at once.
+Everything else:
+
+- Parsing lines, turning each into its command, wording replies, and the age in days.
+- Waiting, its order and its timeouts, and noticing that a connection has ended.
+- That confirmed changes survive a crash, a power failure or a bad disk, even during a snapshot.
+- `ERR unavailable`, `unconfirmed`, `busy`, `long` and `stopping`.
+
+The tests compare both the saved state and the whole server with a plain model of the office. They also use scripted clients, simulated faults, and the built server with 200 clients at once and with its memory full.
+
+## What's checked at run time
+
+A snapshot that's read from the disk is refused if a request in it has its dates in the wrong order, or if a caseworker holds two. The server also checks that each of the engine's replies is the kind that it asked for.
+
+Nothing checks that TCP keepalive ends the connection of a holder whose machine has silently died. Until it does, that request stays held.
