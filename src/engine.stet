@@ -89,6 +89,7 @@ fn call_all(calls: [Call]) -> List<Reply> {
 // held, so the next sweep finds it again. Only one sweep may run at a time.
 pub fn sweep() {
   claim before return_abandoned() { Lobby.begin_sweep called }
+  claim Lobby.begin_sweep.calls.size == 1
   claim before Lobby.end_sweep(is_saved) {
     last return_abandoned() returned found and found == is_saved
   }

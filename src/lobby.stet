@@ -116,7 +116,11 @@ pub fn begin_visit() -> Visit {
 
 // ## Sweeps
 
-fn Room.sweep_status(self) -> SweepStatus { @sweep }
+fn Room.sweep_status(self) -> SweepStatus {
+  claim result == @sweep
+
+  @sweep
+}
 
 // A routine sweep, which no departure called for, holds nobody up.
 fn Room.begin_sweep(edit self) {
