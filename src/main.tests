@@ -22,6 +22,11 @@ fn send(connection: Str, line: Str) -> Text {
 // Sends a line, and returns the reply without its details, as in "OK 1 simple standard queued".
 fn ask(connection: Str, line: Str) -> Text { brief(send(connection, line)) }
 
+// Sends a line whose reply can't have come yet.
+fn post(connection: Str, line: Str) {
+  expect write_bytes(connection, "{line}\n", 10ms).bytes().is_empty()
+}
+
 fn brief(reply: Str) -> Text { reply.cut_text(" received=").0 }
 
 fn receive(connection: Str) -> Text {
@@ -226,6 +231,22 @@ test "a waiting caseworker gets an abandoned request, and not one that's entered
 
     enter("2027-02-02")
     expect receive("bo") == "OK 1 simple standard held"
+  })
+}
+
+test "a caseworker who asks while an abandoned request is being saved doesn't pass an earlier one" {
+  with_server(() => {
+    enter("2027-02-01")
+    expect ask("ann", "TAKE simple") == "OK 1 simple standard held"
+    set_disk_fault(:slow(1s))
+    post("clerk", "ENTER 2027-02-01 - 1 0 Deeds")  // The return has to wait for this to be saved.
+    close("ann")
+    post("bo", "TAKE simple")
+    wait(1.5s)
+    post("cy", "TAKE simple")
+
+    wait(5s)
+    expect (receive("bo"), receive("cy")) == ("OK 1 simple standard held", "")
   })
 }
 
