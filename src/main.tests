@@ -484,6 +484,63 @@ fn expect_matches(reply: Str, was_made: Bool) {
   if reply is not "" | "ERR unconfirmed" { expect was_made == reply.starts_with("OK ") }
 }
 
+// ## The order of the line
+
+type Event = ask | ask_and_leave | enter | holder_leaves | pause
+
+test "however slow the disk, no caseworker is served while one who asked earlier still waits" (
+  events: [Event; 8],
+) {
+  with_server(() => {
+    var holders = ["ann", "bo"].map(name => "{name}"), askers = List<Text>()
+    var queued = 0
+    for holder in holders {
+      enter("2027-02-01")
+      expect ask(holder, "TAKE simple").ends_with(" held")
+    }
+
+    set_disk_fault(:slow(1s))
+    simulate(only: [], () => {
+      for i, event in events {
+        match event {
+          :ask => {
+            askers.push("asker-{i}")
+            post("asker-{i}", "TAKE simple")
+          }
+          :ask_and_leave => {
+            post("leaver-{i}", "TAKE simple")
+            close("leaver-{i}")
+          }
+          :enter => {
+            post("clerk-{i}", "ENTER 2027-02-01 2027-02-01 1 0 Maps")
+            queued += 1
+          }
+          :holder_leaves => if holders.pop() is some(holder) {
+            close(holder)
+            queued += 1
+          }
+          :pause => wait(600ms)
+        }
+
+        wait(300ms)
+      }
+
+      wait(30s)
+    })
+
+    // Each request has gone to the earliest asker left, and so does each that comes in now.
+    set_disk_fault(:ok)
+    for place, asker in askers {
+      if place >= queued {
+        expect receive(asker) == ""
+        enter("2027-02-01")
+      }
+
+      expect receive(asker).ends_with(" held")
+    }
+  })
+}
+
 // ## Against the model
 
 // The model, with who is connected and who is waiting in line.
