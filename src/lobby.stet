@@ -5,7 +5,8 @@ must only panic explicitly
 import error
 import tasks
 import uuid
-import server/waiters { Waiters }
+import server/waiters
+import ./lineup { Lineups }
 import ./request { Caseworker, Track }
 import ./state { Lengths }
 
@@ -21,6 +22,10 @@ pub shared port Lobby = Room {
   end_sweep,
   retry_sweep,
   note_lengths,
+  enter_doorway,
+  leave_doorway,
+  is_turn_of,
+  has_spare_request,
   answer_waiter,
 }
 
@@ -33,8 +38,8 @@ pub type Room {
   // Those present who have ever tried to take a request, and so may hold one. Nobody joins them
   // while a sweep is owed, so no stream of departures can keep caseworkers waiting for good.
   takers: Set<Caseworker> = Set(),
-  sweep: SweepStatus = :due,         // All of the last run's holders have gone.
-  waiting: Waiters = Waiters.new(),  // Each track's name is the key of its line.
+  sweep: SweepStatus = :due,  // All of the last run's holders have gone.
+  lineups: Lineups = Lineups(),
 
   // A waiter can't ask the engine whether its turn has come, since that would wait. So this is the
   // latest that the engine has said. It decides only who tries to take, and not what they get.
@@ -71,12 +76,27 @@ fn Room.note_lengths(edit self, lengths: Lengths) {
   // The engine's callers may resume in any order.
   if lengths.commands_run < @lengths.commands_run { return }
   @lengths = lengths
-  for track in Track.all { @waiting.wake(track.name, @available(track)) }
+  for track in Track.all { @lineups.of(track).wake(@available(track)) }
+}
+
+fn Room.enter_doorway(edit self, caseworker: Caseworker, track: Track) {
+  @lineups.of(track).enter_doorway(caseworker)
+}
+
+fn Room.leave_doorway(edit self, caseworker: Caseworker, track: Track) {
+  @lineups.of(track).leave_doorway(caseworker)
+}
+
+fn Room.is_turn_of(self, caseworker: Caseworker, track: Track) -> Bool {
+  @lineups.of(track).is_turn_of(caseworker, @available(track))
+}
+
+fn Room.has_spare_request(self, track: Track) -> Bool {
+  @lineups.of(track).has_spare(1, @available(track))
 }
 
 fn Room.answer_waiter(edit self, track: Track, query: waiters.Query) -> waiters.Reply {
-  available = @available(track)
-  @waiting.answer(query, _ => available)
+  @lineups.of(track).answer(query, @available(track))
 }
 
 fn Room.available(self, track: Track) -> Size {
@@ -84,6 +104,20 @@ fn Room.available(self, track: Track) -> Size {
     :simple => @lengths.simple
     :complex => @lengths.complex
   }
+}
+
+// A place in a track's doorway, which is kept until this is dropped.
+pub unique type Ticket { caseworker: Caseworker, track: Track }
+  cleanup Lobby.leave_doorway(caseworker, track)
+
+pub fn take_ticket(caseworker: Caseworker, track: Track) -> Ticket {
+  ticket = Ticket { caseworker, track }
+  Lobby.enter_doorway(caseworker, track)
+  ticket
+}
+
+pub fn Ticket.wait_for_turn(self) {
+  _ = lineup.turn_of(@caseworker).wait_until(forever, () => Lobby.is_turn_of(@caseworker, @track))
 }
 
 // ## Coming and going

@@ -501,6 +501,7 @@ test "however slow the disk, no caseworker is served while one who asked earlier
 
     set_disk_fault(:slow(1s))
     simulate(only: [], () => {
+      post("clerk", "ENTER 2027-02-01 - 1 0 Deeds")  // The disk is busy from the start.
       for i, event in events {
         match event {
           :ask => {
@@ -533,11 +534,41 @@ test "however slow the disk, no caseworker is served while one who asked earlier
     for place, asker in askers {
       if place >= queued {
         expect receive(asker) == ""
-        enter("2027-02-01")
+        expect ask("late clerk", "ENTER 2027-02-01 2027-02-01 1 0 Maps").ends_with(" queued")
       }
 
       expect receive(asker).ends_with(" held")
     }
+  })
+}
+
+test "caseworkers who ask together don't wait for each other's saves if there's enough for all" {
+  with_server(() => {
+    askers = ["ann", "bo", "cy", "di", "ed", "flo"]
+    for _ in askers { enter("2027-02-01") }
+    set_disk_fault(:slow(10s))
+    post("clerk", "ENTER 2027-02-01 - 1 0 Deeds")
+    for asker in askers { post(asker, "TAKE simple 0") }
+
+    wait(31s)
+    expect askers.all(asker => receive(asker).ends_with(" held"))
+  })
+}
+
+test "a TAKE that's refused, or ends at once, holds up nobody behind it" {
+  with_server(() => {
+    expect ask("clerk", "ENTER 2027-01-01 2027-01-01 500 0 Emails").starts_with("OK 1 ")
+    expect ask("ann", "TAKE complex") == "OK 1 complex standard held"
+    set_disk_fault(:slow(1s))
+    post("clerk", "ENTER 2027-02-01 - 1 0 Deeds")
+    post("ann", "TAKE simple")
+    post("bo", "TAKE simple 0")
+    post("cy", "TAKE simple")
+    post("di", "TAKE simple 1")
+
+    wait(3s)
+    expect ["ann", "bo", "cy", "di"].map(asker => receive(asker))
+      == ["ERR holding", "ERR empty", "", "ERR empty"]
   })
 }
 

@@ -7,6 +7,7 @@ import zone { Zone }
 import server/listener
 import server/waiters
 import ./engine
+import ./lineup
 import ./lobby { Lobby }
 import ./office { Refusal }
 import ./protocol { BadLine }
@@ -98,14 +99,11 @@ fn wait_to_take(
   track: Track,
   timeout: Duration,
 ) -> Request {
-  // Tell them now, and not after a wait that could only end in this refusal.
-  if engine.is_holding(caseworker) { fail Refusal.holding }
+  connection.flush()  // Otherwise `wait_in_queue` would wait for this before it joined.
 
-  lobby.wait_for_sweep()  // A queue isn't empty if an abandoned request is on its way back.
-
-  attempt = waiters.wait_in_queue(
+  attempt = try_from_doorway(caseworker, track) else waiters.wait_in_queue(
     edit connection,
-    [track.name],
+    [lineup.key],
     timeout,
     waiters.WaitOptions {},
     query => Lobby.answer_waiter(track, query),
@@ -118,6 +116,19 @@ fn wait_to_take(
     none if listener.is_stopping() => fail listener.EndReason.draining
     none => fail Refusal.empty
   }
+}
+
+// Returns none if the caseworker has to join the waiters. Nothing may wait between this and that,
+// or the next in the doorway could pass them.
+fn try_from_doorway(caseworker: Caseworker, track: Track) -> Attempt? {
+  ticket = lobby.take_ticket(caseworker, track)
+
+  // Tell them now, and not after a wait that could only end in this refusal.
+  if engine.is_holding(caseworker) { return :refused(:holding) }
+
+  ticket.wait_for_turn()
+  lobby.wait_for_sweep()  // A queue isn't empty if an abandoned request is on its way back.
+  if Lobby.has_spare_request(track) { try_to_take(caseworker, track) } else { none }
 }
 
 // Returns none if another caseworker got there first, so that this one goes on waiting.

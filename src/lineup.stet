@@ -1,0 +1,59 @@
+// The caseworkers who want a request from one track, in the order that they asked.
+//
+// A TAKE may have to wait for the disk before it knows whether to join the waiters, and such waits
+// can end in any order. So it first takes a place in the *doorway*, which keeps the order
+// meanwhile.
+must only panic explicitly
+
+import tasks
+import server/waiters { Waiters }
+import ./request { Caseworker, Track }
+
+pub const key = "lineup"  // Each Lineup has its own waiters, so one key does for all.
+
+const turn_came = tasks.Notify.new()
+
+pub type Lineup { doorway: List<Caseworker> = [], waiting: Waiters = Waiters.new() }
+
+pub type Lineups { simple: Lineup = Lineup {}, complex: Lineup = Lineup {} }
+
+pub fn Lineups.new() -> Lineups { Lineups {} }
+
+pub fn Lineups.of(self, track: Track) -> edit Lineup {
+  match track {
+    :simple => @simple
+    :complex => @complex
+  }
+}
+
+// ## The doorway
+
+pub fn Lineup.enter_doorway(edit self, caseworker: Caseworker) { @doorway.push(caseworker) }
+
+pub fn Lineup.leave_doorway(edit self, caseworker: Caseworker) {
+  @doorway.retain(other => other != caseworker)
+  if @doorway.first() is some(first) { turn_of(first).wake_all() }
+}
+
+// When there's a request for everyone, they needn't go one by one, and can share a save.
+pub fn Lineup.is_turn_of(self, caseworker: Caseworker, queued: Size) -> Bool {
+  @doorway.first() == caseworker or @has_spare(@doorway.size, queued)
+}
+
+// Whether that many requests are left once each of the waiters has had one.
+pub fn Lineup.has_spare(self, wanted: Size, queued: Size) -> Bool {
+  queued >= wanted and queued - wanted >= @waiting.count()
+}
+
+// It's woken when that caseworker comes to the front of the doorway.
+pub fn turn_of(caseworker: Caseworker) -> tasks.Notify {
+  turn_came.derive(Int.wrap(caseworker.value.low))
+}
+
+// ## The waiters
+
+pub fn Lineup.wake(edit self, queued: Size) { @waiting.wake(key, queued) }
+
+pub fn Lineup.answer(edit self, query: waiters.Query, queued: Size) -> waiters.Reply {
+  @waiting.answer(query, _ => queued)
+}
