@@ -16,6 +16,7 @@ fn main() {
   port = settings.port("PORT") else panic("PORT isn't set")
   check_load(port)
   check_short_memory(port)
+  check_crowd(port)
 }
 
 fn check_load(port: net.Port) {
@@ -59,6 +60,27 @@ fn check_short_memory(port: net.Port) {
     check(ask(edit ann, "REPORT simple"), "OK length={entered - 1} oldest=1 ")
   })
 
+  stop_server(server)
+}
+
+// With its memory full, the server has to turn newcomers away before it harms anyone who's there.
+fn check_crowd(port: net.Port) {
+  server = start_server(port, "crowded", [exec.EnvVar { name: "STET_MEMORY", value: "32M" }])
+  visit(port, clerk => { _ = fill_memory(edit clerk) })
+
+  var sockets = List<net.Conn>(), holders = List<listener.Connection>()
+  loop {
+    socket = net.connect("127.0.0.1", port)
+    var holder = listener.wrap_outgoing(socket.id(), 20s)
+    reply = ask(edit holder, "TAKE simple") catch _ { panic("a newcomer got no reply") }
+    if reply == "ERR busy" { break }
+    check(reply, "OK {holders.size + 1} simple standard held")
+    sockets.push(socket)
+    holders.push(holder)
+  }
+
+  if holders.size < 30 { panic("there was room for only {holders.size} caseworkers") }
+  for i, edit holder in holders { check(ask(edit holder, "FINISH {i + 1}"), "OK {i + 1} ") }
   stop_server(server)
 }
 
