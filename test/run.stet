@@ -11,12 +11,13 @@ const clients = 200
 const requests_each = 50
 const requests = clients * requests_each
 const max_line_size = 4_096
+const max_crowd = 800  // More than the memory holds, and within the usual limit on open files.
 
 fn main() {
   port = settings.port("PORT") else panic("PORT isn't set")
   check_load(port)
   check_short_memory(port)
-  check_crowd(port)
+  for crowd in Crowd.all { check_crowd(port, crowd) }
 }
 
 fn check_load(port: net.Port) {
@@ -63,25 +64,51 @@ fn check_short_memory(port: net.Port) {
   stop_server(server)
 }
 
-// With its memory full, the server has to turn newcomers away before it harms anyone who's there.
-fn check_crowd(port: net.Port) {
+// Each way that a client can tie up the server's memory: it sends a line that many times, and reads
+// nothing. One that sends a backlog may itself be cut off when memory is short, so it's owed no
+// reply.
+table Crowd     | line: Str        | times: Size | reply: Str? {
+  holding       | "TAKE simple"    | 1           | "OK "
+  waiting       | "TAKE complex 2" | 1           | "ERR empty"
+  sending_ahead | "TAKE complex"   | 6_000       | none
+  not_reading   | "SHOW 2"         | 2_000       | none
+}
+
+// With its memory full, the server has to turn newcomers away before it harms anyone else.
+fn check_crowd(port: net.Port, crowd: Crowd) {
   server = start_server(port, "crowded", [exec.EnvVar { name: "STET_MEMORY", value: "32M" }])
-  visit(port, clerk => { _ = fill_memory(edit clerk) })
+  visit(port, ann => {
+    _ = fill_memory(edit ann)
+    check(ask(edit ann, "TAKE simple"), "OK 1 simple standard held")
 
-  var sockets = List<net.Conn>(), holders = List<listener.Connection>()
-  loop {
-    socket = net.connect("127.0.0.1", port)
-    var holder = listener.wrap_outgoing(socket.id(), 20s)
-    reply = ask(edit holder, "TAKE simple") catch _ { panic("a newcomer got no reply") }
-    if reply == "ERR busy" { break }
-    check(reply, "OK {holders.size + 1} simple standard held")
-    sockets.push(socket)
-    holders.push(holder)
-  }
+    var members = List<Member>()
+    while members.size < max_crowd and join(port, crowd) is some(member) { members.push(member) }
+    if members.size < 30 { panic("there was room for only {members.size} clients") }
+    _ = tasks.sleep(1s)
 
-  if holders.size < 30 { panic("there was room for only {holders.size} caseworkers") }
-  for i, edit holder in holders { check(ask(edit holder, "FINISH {i + 1}"), "OK {i + 1} ") }
+    if crowd.reply is some(reply) {
+      for edit member in members { check(receive(edit member.connection), reply) }
+    }
+
+    check(ask(edit ann, "RETURN 1"), "OK 1 simple standard queued")
+  })
+
   stop_server(server)
+}
+
+type Member { socket: net.Conn, connection: listener.Connection }
+
+// Returns none if the server says that it's full.
+fn join(port: net.Port, crowd: Crowd) -> Member? {
+  socket = net.connect("127.0.0.1", port) catch _ { panic("a newcomer couldn't connect") }
+  var connection = listener.wrap_outgoing(socket.id(), 60s)
+  reply = ask(edit connection, "SHOW 1") catch _ { panic("a newcomer got no reply") }
+  if reply == "ERR busy" { return none }
+  check(reply, "OK 1 simple standard held")
+
+  connection.send("{crowd.line}\n".repeat(crowd.times))
+  connection.flush()
+  Member { socket, connection }
 }
 
 // Enters large requests until one is refused, and returns how many weren't.
@@ -146,6 +173,10 @@ fn visit(port: net.Port, talk: fn(edit listener.Connection) fails listener.EndRe
 
 fn ask(edit connection: listener.Connection, line: Str) -> Text {
   connection.send("{line}\n")
+  receive(edit connection)
+}
+
+fn receive(edit connection: listener.Connection) -> Text {
   connection.read_line(2 * max_line_size).utf8_lossy()
 }
 
