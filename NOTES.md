@@ -24,7 +24,7 @@
 - A request needs a subject, which is UTF-8 with no control characters. Each run of spaces or tabs in it becomes one space.
 - Commands are in capitals, and a blank line isn't a command.
 - Sending the same `ENTER` twice makes two requests.
-- Finished requests are kept, so `SHOW` still finds them. When memory is nearly full, `ENTER` is refused, and the other commands go on.
+- Finished requests are kept, so `SHOW` still finds them. When memory is nearly full, `ENTER` is refused, and the other commands go on. But a client that has sent thousands of lines ahead of its replies may then be disconnected.
 - Lines that are sent behind a `TAKE` run after its wait ends. A client that closes its sending side counts as gone.
 - A client that neither holds nor waits for a request is disconnected after 30 minutes of silence. Any client is disconnected after a minute of silence partway through a line.
 - An abandoned request goes back only once that has been saved. Until then it still shows as held, and a `TAKE` in either track waits for it. If it can't be saved, as on a full disk, the `TAKE` is refused as `unavailable`, even if its queue is empty. A waiting caseworker who is refused loses their place in line.

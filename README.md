@@ -9,6 +9,8 @@ A line-protocol server for a public records office. Clerks enter requests, casew
 
 The requests are saved in the folder that `--data` names. Today's date is the server's own, which `TZ` can change. There's no sign-in and no encryption, so listen only where just the office's staff can connect. Stop the server with SIGTERM before you replace it with another build.
 
+All of the requests are kept in memory too. The server takes one connection for each megabyte that it may use, which is all of the machine's or the container's memory unless you set a limit such as `STET_MEMORY=2G`.
+
 ## The protocol
 
 Each command is one line, and gets one line in reply. Here `>` marks what a client sends, and the date is 2027-01-07.

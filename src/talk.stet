@@ -21,6 +21,10 @@ pub const options: listener.Options = listener.Options {
   read_timeout: 1m,
   shutdown_timeout: 4s,
   files_per_connection: 0,
+
+  // The listener shares half of the memory among its connections, but the requests may fill 70% of
+  // it. So this is well over the 200 KB that one can use, and what's left is enough for them all.
+  memory_per_connection: 512 << 10,
   limits: tasks.Limits { cpu: :per_slice(10s), memory: 1 << 20 },
 }
 
