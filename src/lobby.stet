@@ -45,6 +45,11 @@ pub type Room {
   // latest that the engine has said. It decides only who tries to take, and not what they get.
   lengths: Lengths = Lengths {},
 }
+  // A sweep takes requests from those who aren't present, so nobody drops out except by leaving.
+  claim every method except [depart] {
+    every caseworker in old @present { @present.has(caseworker) }
+  }
+
   // No taker leaves without a sweep coming due.
   claim every method {
     every caseworker in old @takers { @takers.has(caseworker) or @sweep is :due }
@@ -122,7 +127,11 @@ pub fn Ticket.wait_for_turn(self) {
 
 // ## Coming and going
 
-fn Room.arrive(edit self, caseworker: Caseworker) { @present.add(caseworker) }
+fn Room.arrive(edit self, caseworker: Caseworker) {
+  claim @present.has(caseworker)
+
+  @present.add(caseworker)
+}
 
 fn Room.note_taker(edit self, caseworker: Caseworker) {
   claim @takers.has(caseworker)
@@ -132,6 +141,7 @@ fn Room.note_taker(edit self, caseworker: Caseworker) {
 
 fn Room.depart(edit self, caseworker: Caseworker) {
   claim not @present.has(caseworker) and not @takers.has(caseworker)
+  claim every other in old @present { other == caseworker or @present.has(other) }
 
   @present.swap_remove(caseworker)
   if @takers.swap_remove(caseworker) { set_status(edit @sweep, :due) }
