@@ -41,7 +41,7 @@ Each command is one line, and gets one line in reply. Here `>` marks what a clie
 | `SHOW number` | Shows a request |
 | `REPORT track` | Gives the queue's length, and the number and age of its oldest request, or `-` if it's empty |
 
-A caseworker is one connection, and holds one request at a time. **If the connection ends or the server restarts, that request goes back to its place.** From when the server notices, nobody is given a later request ahead of it. Waiting caseworkers are served in the order that they asked.
+A caseworker is one connection, and holds one request at a time. **If the connection ends or the server restarts, that request goes back to its place.** From when the server notices, nobody is given a later request ahead of it. Waiting caseworkers are served in the order that the server read their `TAKE`s.
 
 A refusal is `ERR` and a word. These change nothing, and leave the connection open:
 
@@ -55,7 +55,7 @@ A refusal is `ERR` and a word. These change nothing, and leave the connection op
 | `empty` | No request came in the time that `TAKE` gave |
 | `holding` | This connection already holds a request |
 | `unheld` | This connection doesn't hold that request |
-| `unavailable` | The disk or the memory is full, or the disk is failing. Try again later |
+| `unavailable` | The disk is full or failing, so try again later. Or the memory is full, which lasts until the server is given more |
 
 The connection is closed after `unknown` (the line isn't a command), `long` (it's over 4,096 bytes), `busy` (there are too many connections), `stopping` (the server is shutting down) and `unconfirmed` (the disk failed). After `unconfirmed`, or no reply, a change may or may not have been saved, so look before you send it again.
 
@@ -74,11 +74,11 @@ The connection is closed after `unknown` (the line isn't a command), `long` (it'
 
 **Snapshots** (src/proofs/snapshot.stet). Restoring a snapshot's rows in order gives back the same requests, holders, queues and next number. Each row and each logged command reads back from its bytes as it was written. Getting those bytes to the disk and back is server/state_machine's job, which is only tested here.
 
-**Abandoned requests** (src/lobby.stet, src/engine.stet, src/talk.stet and src/main.stet). A *sweep* returns them to their queues. Each of these steps is proved by itself. That together they let no later request go ahead, however connections and sweeps overlap, is only tested.
+**Abandoned requests** (src/lobby.stet, src/engine.stet, src/talk.stet and src/main.stet). A *sweep* returns them to their queues. Each of these steps is proved by itself. That together they let no later request go ahead, however connections and sweeps overlap, is only tested. So is that a sweep ever succeeds.
 
-- A sweep is due at a start, and whenever the lobby is told that someone has left who tried to take a request. Only one that began after that, and succeeded, settles it.
+- A sweep is owed at a start, and whenever the server notes that someone has left who tried to take a request. It stays owed until one that began after that has succeeded.
 - Before each try to take a request, the server looks, and goes on only if no sweep is owed.
-- A sweep succeeds only if it has handed back each request whose holder it found gone, with no failure to save. It hands back no other.
+- A sweep succeeds only if it has handed back each request whose holder it found gone, with no failure to save. It hands back no other, and a caseworker never counts as gone because someone else left.
 - The server tries a sweep before it listens.
 - The queue lengths that wake the waiting caseworkers are never replaced by earlier ones.
 
@@ -87,14 +87,15 @@ The connection is closed after `unknown` (the line isn't a command), `long` (it'
 Everything else:
 
 - Parsing lines, turning each into its command, wording replies, and the age in days.
-- Waiting, its order and its timeouts, and noticing that a connection has ended.
+- Waiting, its order and its timeouts.
+- Giving each connection its own identity, and noticing that it has ended.
 - That confirmed changes survive a crash, a power failure or a bad disk, even during a snapshot.
 - `ERR unavailable`, `unconfirmed`, `busy`, `long` and `stopping`.
 
-The tests compare both the saved state and the whole server with a plain model of the office. They also use scripted clients, simulated faults, and the built server with 200 clients at once and with its memory full.
+The tests compare both the saved state and the whole server with a plain model of the office. They also use scripted clients, simulated faults, and the built server with 200 clients at once, and with its memory and its connections full.
 
 ## What's checked at run time
 
 A snapshot that's read from the disk is refused if a request in it has its dates in the wrong order, or if a caseworker holds two. The server also checks that each of the engine's replies is the kind that it asked for.
 
-Nothing checks that TCP keepalive ends the connection of a holder whose machine has silently died. Until it does, that request stays held.
+If a holder's machine silently dies, their request stays held until TCP keepalive ends the connection, after about three minutes. No test covers that.
