@@ -1,16 +1,15 @@
 // Checks the built server with real sockets and a real disk, under load, across a kill and when
-// memory is short. It runs in an empty folder, with the program's path in PROGRAM and a free port
-// in PORT.
+// memory is short.
 import exec
 import net
 import settings
 import tasks
 import server/listener
+import ./harness { ask, check, max_line_size, receive, start_server, stop_server, visit }
 
 const clients = 200
 const requests_each = 50
 const requests = clients * requests_each
-const max_line_size = 4_096
 const max_crowd = 800  // More than the memory holds, and within the usual limit on open files.
 
 fn main() {
@@ -123,23 +122,6 @@ fn fill_memory(edit clerk: listener.Connection) -> Int {
   panic("requests of twice the memory limit were all accepted")
 }
 
-fn stop_server(server: exec.Child) {
-  if exec.stop(server, :term, 10s) is not :exited(0) { panic("the server didn't stop cleanly") }
-}
-
-fn start_server(port: net.Port, folder: Literal, variables: List<exec.EnvVar> = []) -> exec.Child {
-  program = Env.get("PROGRAM") else panic("PROGRAM isn't set")
-  command = exec.any_program(program, ["--listen", "127.0.0.1:{port}", "--data", folder])
-  :started(server) = exec.start(command, exec.Start {
-    output: :pipe,
-    error: :inherit,
-    settings: variables,
-  }) else panic("the server didn't start")
-
-  if Exec.stream(server, :output)?.next() is none { panic("the server didn't start") }
-  server
-}
-
 fn enter_requests(port: net.Port, clerk: Int) {
   visit(port, connection => {
     for i in 0..requests_each {
@@ -163,23 +145,4 @@ fn work_until_empty(port: net.Port) -> List<Int> {
     },
   )
   finished
-}
-
-fn visit(port: net.Port, talk: fn(edit listener.Connection) fails listener.EndReason) {
-  socket = net.connect("127.0.0.1", port)
-  var connection = listener.wrap_outgoing(socket.id(), 60s)
-  talk(edit connection)
-}
-
-fn ask(edit connection: listener.Connection, line: Str) -> Text {
-  connection.send("{line}\n")
-  receive(edit connection)
-}
-
-fn receive(edit connection: listener.Connection) -> Text {
-  connection.read_line(2 * max_line_size).utf8_lossy()
-}
-
-fn check(reply: Str, start: Str) {
-  if not reply.starts_with(start) { panic("expected {start}, and got {reply}") }
 }
