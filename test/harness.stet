@@ -2,6 +2,8 @@
 // folder, with the program's path in PROGRAM and a free port in PORT.
 import exec
 import net
+import settings
+import tasks
 import server/listener
 
 pub const max_line_size = 4_096
@@ -10,16 +12,28 @@ pub fn stop_server(server: exec.Child) {
   if exec.stop(server, :term, 10s) is not :exited(0) { panic("the server didn't stop cleanly") }
 }
 
+// A script may use the few ports after the one that it's given.
+pub fn free_port(offset: Size) -> net.Port {
+  first = settings.port("PORT") else panic("PORT isn't set")
+  net.Port(Int(first) + offset)
+}
+
+// Each port has its own folder. The log is discarded, since it has a line for each refusal.
+pub fn start_limited(port: net.Port, memory: Setting) -> exec.Child {
+  start_server(port, "data-{port}", [exec.EnvVar { name: "STET_MEMORY", value: memory }], :discard)
+}
+
 pub fn start_server(
   port: net.Port,
-  folder: Literal,
+  folder: Str,
   variables: List<exec.EnvVar> = [],
+  log: exec.Stdio = :inherit,
 ) -> exec.Child {
   program = Env.get("PROGRAM") else panic("PROGRAM isn't set")
   command = exec.any_program(program, ["--listen", "127.0.0.1:{port}", "--data", folder])
   :started(server) = exec.start(command, exec.Start {
     output: :pipe,
-    error: :inherit,
+    error: log,
     settings: variables,
   }) else panic("the server didn't start")
 
@@ -28,7 +42,7 @@ pub fn start_server(
 }
 
 pub fn visit(port: net.Port, talk: fn(edit listener.Connection) fails listener.EndReason) {
-  socket = net.connect("127.0.0.1", port)
+  socket = net.connect("127.0.0.1", port) catch _ { panic("a client couldn't connect") }
   var connection = listener.wrap_outgoing(socket.id(), 60s)
   talk(edit connection)
 }
@@ -44,4 +58,46 @@ pub fn receive(edit connection: listener.Connection) -> Text {
 
 pub fn check(reply: Str, start: Str) {
   if not reply.starts_with(start) { panic("expected {start}, and got {reply}") }
+}
+
+// Each clerk sends that ENTER until it's refused. Returns the new requests' numbers, in order.
+pub fn fill(port: net.Port, clerks: Size, line: Str) -> List<Int> {
+  entered = tasks.map_index(clerks, _ => {
+    var numbers = List<Int>()
+    visit(port, clerk => {
+      while ask_unless_full(edit clerk, line) is some(reply) { numbers.push(number_in(reply)) }
+    })
+
+    numbers
+  })
+
+  entered.flat_map(numbers => numbers).sorted()
+}
+
+// Shares the lines among the clerks, who send one at a time. Returns those that were refused.
+pub fn send_all(port: net.Port, clerks: Size, lines: [Text]) -> List<Text> {
+  shares = tasks.map_index(clerks, first => {
+    var refused = List<Text>()
+    visit(port, clerk => {
+      for i in first..lines.size by clerks {
+        if ask_unless_full(edit clerk, lines[i]) is none { refused.push(lines[i]) }
+      }
+    })
+
+    refused
+  })
+
+  shares.flat_map(refused => refused)
+}
+
+// Returns none for `ERR unavailable`. Any other reply has to be `OK`.
+fn ask_unless_full(edit connection: listener.Connection, line: Str) -> Text? {
+  reply = ask(edit connection, line) catch _ { panic("{line} got no reply") }
+  if reply == "ERR unavailable" { return none }
+  check(reply, "OK ")
+  reply
+}
+
+pub fn number_in(reply: Str) -> Int {
+  reply.words().get(1)?.to_int() else panic("expected a request, and got {reply}")
 }

@@ -2,10 +2,11 @@
 // memory is short.
 import exec
 import net
-import settings
 import tasks
 import server/listener
-import ./harness { ask, check, max_line_size, receive, start_server, stop_server, visit }
+import ./harness {
+  ask, check, free_port, max_line_size, number_in, receive, start_server, stop_server, visit,
+}
 
 const clients = 200
 const requests_each = 50
@@ -13,7 +14,7 @@ const requests = clients * requests_each
 const max_crowd = 800  // More than the memory holds, and within the usual limit on open files.
 
 fn main() {
-  port = settings.port("PORT") else panic("PORT isn't set")
+  port = free_port(0)
   check_load(port)
   check_short_memory(port)
   for crowd in Crowd.all { check_crowd(port, crowd) }
@@ -139,7 +140,7 @@ fn work_until_empty(port: net.Port) -> List<Int> {
     connection => loop {
       reply = ask(edit connection, "TAKE simple 0")
       if reply == "ERR empty" { return }
-      number = reply.words().get(1)?.to_int() else panic("TAKE got {reply}")
+      number = number_in(reply)
       check(ask(edit connection, "FINISH {number}"), "OK {number} simple standard finished")
       finished.push(number)
     },
