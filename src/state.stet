@@ -76,9 +76,10 @@ pub fn State.execute(edit self, command: Command) -> Request fails Refusal {
     @office.requests.get(number) is some(now) and is_unharmed(was, now)
   }
 
-  // Short memory refuses just the commands that would add a request.
+  // Short memory refuses just the commands that would leave more to keep.
   claim if succeeds {
-    adds_request(command) == not (old @office.requests).has(result.number)
+    adds_request(command)
+      == (entries_for(result) > entries_for((old @office.requests).get(result.number)))
   }
 
   // The lobby relies on this to tell which of two readings is the later.
@@ -181,6 +182,12 @@ spec fn is_outcome(office: Office, command: Command, now: Request) -> Bool {
     :hand_back(_, number) =>
       was.stage is :held(_) and now == Request { ..was, stage: :queued } and now.number == number
   }
+}
+
+// How many entries the office keeps for a request: its own, and one in a queue or in the holds.
+spec fn entries_for(request: Request?) -> Int {
+  kept = request else return 0
+  if kept.stage is :queued | :held(_) { 2 } else { 1 }
 }
 
 spec fn holds_any(office: Office, caseworker: Caseworker) -> Bool {
