@@ -4,7 +4,6 @@
 - **When does a request count as not finished?** Here it's when its caseworker hands it back, when their connection ends, or when the server restarts. There's no time limit on a caseworker who stays connected.
 - **Should a caseworker be able to get their request back after losing their connection?** Here they can't. A line that's too long, a minute's silence partway through a line, or a few minutes off the network ends the connection, and the request may go to someone else while they're still working on it.
 - **Can a clerk correct a mistake?** SPEC.md has no corrections, so dates and estimates can't be changed, a request can't be withdrawn, and expediting can't be undone. So a request whose year is mistyped as 1926 goes ahead of the others, and is reported as the oldest until it's taken.
-- **Should `PERFECT` be refused too when memory is nearly full?** Here it isn't, though queueing a request takes a little memory. If nearly all of the requests are incomplete then, and all are perfected, memory can run out and clients be disconnected.
 
 ## Rules that must always hold
 1. Nobody jumps the queue. A caseworker gets the first request of the track that they named: expedited ones first, then the earliest perfected date, then the lowest number.
@@ -16,6 +15,7 @@
 7. A supervisor's report gives the true length of a queue and its truly oldest request, even when an expedited one is ahead of that.
 8. A line that isn't a command never takes a request from its holder, and never changes any request. A line of over 4,096 bytes is the one exception to the first part, since `ERR long` closes any connection.
 9. No date before 1900 or after today is newly recorded.
+10. Full memory may get a command refused, but never disconnects a client that sends one line at a time.
 
 ## Other rules
 - The track limits are 100 pages and 1 office.
@@ -31,7 +31,7 @@
 - A request that was saved with a date before 1900 keeps its dates and its place.
 - Sending the same `ENTER` twice makes two requests.
 - Finished requests are kept for good, so `SHOW` still finds them, and full memory is cured by giving the server more.
-- When memory is nearly full, `ENTER` is refused, and the other commands go on. But a client that has sent thousands of lines ahead of its replies may then be disconnected.
+- When memory is nearly full, `ENTER` and `PERFECT` are refused, even where they would have got `early`, `missing` or `perfected`, and the other commands go on. A client that has sent thousands of lines ahead of its replies may then be disconnected.
 - On a slow disk, a `TAKE` can last longer than its seconds.
 - Lines that are sent behind a `TAKE` run after its wait ends. A client that closes its sending side counts as gone.
 - A client that neither holds nor waits for a request is disconnected after 30 minutes of silence. Any client is disconnected after a minute of silence partway through a line.

@@ -55,7 +55,7 @@ A refusal is `ERR` and a word. These change nothing, and leave the connection op
 | `empty` | No request came in the time that `TAKE` gave |
 | `holding` | This connection already holds a request |
 | `unheld` | This connection doesn't hold that request |
-| `unavailable` | The disk is full or failing, so try again later. Or the memory is full, which lasts until the server is given more |
+| `unavailable` | The disk is full or failing, so try again later. Or the memory is too full for `ENTER` and `PERFECT`, which work again once the server is given more |
 
 The connection is closed after `unknown` (the line isn't a command), `long` (it's over 4,096 bytes), `busy` (there are too many connections), `stopping` (the server is shutting down) and `unconfirmed` (the disk failed). After `unconfirmed`, or no reply, a change may or may not have been saved, so look before you send it again.
 
@@ -70,7 +70,7 @@ The connection is closed after `unknown` (the line isn't a command), `long` (it'
 - The track depends only on the pages and the offices, by the limits above, and never changes.
 - A request is never perfected before it was received, and is never queued, held or finished without a perfected date.
 - A report's length is the number of requests queued in that track, and none of them was perfected before the one that it calls oldest. Of those that share its date, it's the one that would be taken first.
-- The commands that are marked to be refused when memory is short are just those that add a request. The refusal itself is only tested.
+- The commands that are marked to be refused when memory is short are just those that add a request, or queue one for the first time. The refusal itself is only tested.
 
 **Snapshots** (src/proofs/snapshot.stet). Restoring a snapshot's rows in order gives back the same requests, holders, queues and next number. Each row and each logged command reads back from its bytes as it was written. Getting those bytes to the disk and back is server/state_machine's job, which is only tested here.
 

@@ -6,7 +6,7 @@ import server/state_machine
 import ./lobby { Lobby }
 import ./office { Refusal, Report }
 import ./request { Caseworker, Number, Request, Track }
-import ./state { Command, Finding, Query, State, adds_request }
+import ./state { Command, Finding, Query, State, may_grow }
 
 const mismatch = "a reply matches its call"
 
@@ -23,7 +23,7 @@ pub fn run(folder: Path, serve: concurrent fn() fails error.Error) {
     Engine,
     folder,
     State.new,
-    state_machine.Config<Command> { may_grow: adds_request },
+    state_machine.Config<Command> { may_grow },
     (state, command) => state.execute(command),
     (state, query) => state.look_up(query),
     serve,

@@ -1,4 +1,5 @@
 // These tests run the real main on a simulated network, disk and clock. The date is 2027-03-01.
+import runtime
 import tasks
 import server/scenarios {
   becomes_true, checkpoint, close, move_clock, power_loss, send_sigterm, set_disk_fault, start,
@@ -387,6 +388,26 @@ test "a request that can't be saved is refused, and lookups go on" {
     expect ask("clerk", "ENTER 2027-02-01 - 1 0 Deeds") == "ERR unavailable"
     expect ask("clerk", "SHOW 1") == "OK 1 simple standard incomplete"
     expect ask("clerk", "SHOW 2") == "ERR missing"
+  })
+}
+
+test "short memory refuses ENTER and PERFECT until there's more, and the other commands go on" {
+  with_server(() => {
+    enter("2027-02-01")
+    expect ask("clerk", "ENTER 2027-02-01 - 1 0 Deeds") == "OK 2 simple standard incomplete"
+    runtime.simulate_memory_shortage(true)
+    expect ask("clerk", "ENTER 2027-02-01 - 1 0 Emails") == "ERR unavailable"
+    expect ask("clerk", "PERFECT 2 2027-02-02") == "ERR unavailable"
+    expect ask("clerk", "SHOW 2") == "OK 2 simple standard incomplete"
+    expect ask("clerk", "EXPEDITE 1") == "OK 1 simple expedited queued"
+    expect ask("ann", "TAKE simple") == "OK 1 simple expedited held"
+    expect ask("ann", "RETURN 1") == "OK 1 simple expedited queued"
+    expect ask("ann", "TAKE simple") == "OK 1 simple expedited held"
+    expect ask("ann", "FINISH 1") == "OK 1 simple expedited finished"
+    expect ask("boss", "REPORT simple") == "OK length=0 oldest=- age_days=-"
+
+    runtime.simulate_memory_shortage(false)
+    expect ask("clerk", "PERFECT 2 2027-02-02") == "OK 2 simple standard queued"
   })
 }
 

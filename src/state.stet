@@ -26,8 +26,8 @@ pub type Command =
 
 pub Command is Bytes
 
-// When memory is short, new requests are refused, and work on the others goes on.
-pub fn adds_request(command: Command) -> Bool { command is :enter(_) }
+// When memory is short, no request is entered or joins a queue, and work on the others goes on.
+pub fn may_grow(command: Command) -> Bool { command is :enter(_) | :perfect(_, _) }
 
 pub type Query = request(Number) | report(Track) | is_holding(Caseworker) | holds | lengths
 
@@ -78,7 +78,7 @@ pub fn State.execute(edit self, command: Command) -> Request fails Refusal {
 
   // Short memory refuses just the commands that would leave more to keep.
   claim if succeeds {
-    adds_request(command)
+    may_grow(command)
       == (entries_for(result) > entries_for((old @office.requests).get(result.number)))
   }
 

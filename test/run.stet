@@ -52,13 +52,14 @@ fn check_short_memory(port: net.Port) {
     if entered < 1_000 { panic("there was room for only {entered} requests") }
 
     check(ask(edit ann, "SHOW {entered + 1}"), "ERR missing")
-    check(ask(edit ann, "PERFECT 1 2020-01-01"), "OK 1 simple standard queued")
+    check(ask(edit ann, "PERFECT 1 2020-01-01"), "ERR unavailable")
+    check(ask(edit ann, "SHOW 1"), "OK 1 simple standard incomplete")
     check(ask(edit ann, "EXPEDITE 3"), "OK 3 simple expedited queued")
     check(ask(edit ann, "TAKE simple"), "OK 3 simple expedited held")
     check(ask(edit ann, "RETURN 3"), "OK 3 simple expedited queued")
     check(ask(edit ann, "TAKE simple"), "OK 3 simple expedited held")
     check(ask(edit ann, "FINISH 3"), "OK 3 simple expedited finished")
-    check(ask(edit ann, "REPORT simple"), "OK length={entered - 1} oldest=1 ")
+    check(ask(edit ann, "REPORT simple"), "OK length={entered - 2} oldest=2 ")
   })
 
   stop_server(server)
