@@ -42,9 +42,13 @@ pub fn start_server(
 }
 
 pub fn visit(port: net.Port, talk: fn(edit listener.Connection) fails listener.EndReason) {
-  socket = net.connect("127.0.0.1", port) catch _ { panic("a client couldn't connect") }
+  socket = connect(port)
   var connection = listener.wrap_outgoing(socket.id(), 60s)
   talk(edit connection)
+}
+
+fn connect(port: net.Port) -> net.Conn {
+  net.connect("127.0.0.1", port) catch _ { panic("a client couldn't connect") }
 }
 
 pub fn ask(edit connection: listener.Connection, line: Str) -> Text {
@@ -60,34 +64,53 @@ pub fn check(reply: Str, start: Str) {
   if not reply.starts_with(start) { panic("expected {start}, and got {reply}") }
 }
 
-// Each clerk sends that ENTER until it's refused. Returns the new requests' numbers, in order.
-pub fn fill(port: net.Port, clerks: Size, line: Str) -> List<Int> {
-  entered = tasks.map_index(clerks, _ => {
-    var numbers = List<Int>()
-    visit(port, clerk => {
-      while ask_unless_full(edit clerk, line) is some(reply) { numbers.push(number_in(reply)) }
-    })
+// Clients who work at the same time, each sending one line at a time. They stay connected between
+// jobs, since a small server has no room for new ones until it has noticed that the old have gone.
+pub type Team { members: List<Member> }
 
-    numbers
-  })
+type Member { socket: net.Conn, connection: listener.Connection, lines: List<Text> = [] }
 
-  entered.flat_map(numbers => numbers).sorted()
+pub fn Team.new(port: net.Port, size: Size) -> Team {
+  Team {
+    members: List.filled_by(size, _ => {
+      socket = connect(port)
+      connection = listener.wrap_outgoing(socket.id(), 60s)
+      Member { socket, connection }
+    }),
+  }
 }
 
-// Shares the lines among the clerks, who send one at a time. Returns those that were refused.
-pub fn send_all(port: net.Port, clerks: Size, lines: [Text]) -> List<Text> {
-  shares = tasks.map_index(clerks, first => {
+// Has every member do the job, and returns all the lines that they give back.
+pub fn Team.gather(
+  edit self,
+  job: concurrent fn(Int, edit listener.Connection) -> List<Text> fails listener.EndReason,
+) -> List<Text> {
+  tasks.each(edit @members, (i, member) => { member.lines = job(i, edit member.connection) })
+  @members.flat_map(member => member.lines)
+}
+
+// Each member sends that ENTER until it's refused. Returns the new requests' numbers, in order.
+pub fn Team.fill(edit self, line: Str) -> List<Int> {
+  entered = @gather((_, clerk) => {
+    var replies = List<Text>()
+    while ask_unless_full(edit clerk, line) is some(reply) { replies.push(reply) }
+    replies
+  })
+
+  entered.map(reply => number_in(reply)).sorted()
+}
+
+// Shares the lines among the members, and returns those that were refused.
+pub fn Team.send_all(edit self, lines: [Text]) -> List<Text> {
+  size = @members.size
+  @gather((first, clerk) => {
     var refused = List<Text>()
-    visit(port, clerk => {
-      for i in first..lines.size by clerks {
-        if ask_unless_full(edit clerk, lines[i]) is none { refused.push(lines[i]) }
-      }
-    })
+    for i in first..lines.size by size {
+      if ask_unless_full(edit clerk, lines[i]) is none { refused.push(lines[i]) }
+    }
 
     refused
   })
-
-  shares.flat_map(refused => refused)
 }
 
 // Returns none for `ERR unavailable`. Any other reply has to be `OK`.
