@@ -4,6 +4,7 @@
 - **When does a request count as not finished?** Here it's when its caseworker hands it back, when their connection ends, or when the server restarts. There's no time limit on a caseworker who stays connected.
 - **Should a caseworker be able to get their request back after losing their connection?** Here they can't. A line that's too long, a minute's silence partway through a line, or a few minutes off the network ends the connection, and the request may go to someone else while they're still working on it.
 - **Can a clerk correct a mistake?** SPEC.md has no corrections, so dates and estimates can't be changed, a request can't be withdrawn, and expediting can't be undone. So a request whose year is mistyped as 1926 goes ahead of the others, and is reported as the oldest until it's taken.
+- **Should the server refuse to start on data that already overfills its memory?** Here it starts. Room is kept as requests come in, so rule 10 can fail if the limit is later lowered, or if a build that kept no such room filled it. Give the server more memory in either case.
 
 ## Rules that must always hold
 1. Nobody jumps the queue. A caseworker gets the first request of the track that they named: expedited ones first, then the earliest perfected date, then the lowest number.
@@ -32,6 +33,7 @@
 - Sending the same `ENTER` twice makes two requests.
 - Finished requests are kept for good, so `SHOW` still finds them, and full memory is cured by giving the server more.
 - When memory is nearly full, `ENTER` and `PERFECT` are refused, even where they would have got `early`, `missing` or `perfected`, and the other commands go on. A client that has sent thousands of lines ahead of its replies may then be disconnected.
+- Memory counts as full once there's only room left to expedite all that's queued. It holds about 2,500 short queued requests for each megabyte.
 - On a slow disk, a `TAKE` can last longer than its seconds.
 - Lines that are sent behind a `TAKE` run after its wait ends. A client that closes its sending side counts as gone.
 - A client that neither holds nor waits for a request is disconnected after 30 minutes of silence. Any client is disconnected after a minute of silence partway through a line.

@@ -2,9 +2,11 @@
 // it changed or saw is on disk.
 import error
 import tasks
+import server/config
 import server/state_machine
 import ./lobby { Lobby }
 import ./office { Refusal, Report }
+import ./queue
 import ./request { Caseworker, Number, Request, Track }
 import ./state { Command, Finding, Query, State, may_grow }
 
@@ -33,12 +35,18 @@ pub fn run(folder: Path, serve: concurrent fn() fails error.Error) {
 // ## Calls
 
 pub fn execute(command: Command) -> Request {
+  if may_grow(command) and not has_room_to_grow() { fail error.unavailable("memory is full") }
   match call_all([:execute(command)])[0] {
     :answered(request) => request
     :refused(refusal) => fail refusal
     :failed(failure) => fail failure
     :looked_up(_) => panic(mismatch)
   }
+}
+
+// Expediting takes memory too, and is never refused, so there has to be room for all that's queued.
+fn has_room_to_grow() -> Bool {
+  config.has_memory_for_growth(Lobby.total_queued() * queue.bytes_to_expedite)
 }
 
 // An abandoned request may belong ahead of all that are queued, so it has to go back first.

@@ -22,6 +22,7 @@ pub shared port Lobby = Room {
   end_sweep,
   retry_sweep,
   note_lengths,
+  total_queued,
   enter_doorway,
   leave_doorway,
   is_turn_of,
@@ -42,7 +43,7 @@ pub type Room {
   lineups: Lineups = Lineups(),
 
   // A waiter can't ask the engine whether its turn has come, since that would wait. So this is the
-  // latest that the engine has said. It decides only who tries to take, and not what they get.
+  // latest that the engine has said. It decides who tries to take, but never what they get.
   lengths: Lengths = Lengths {},
 }
   // A sweep takes requests from those who aren't present, so nobody drops out except by leaving.
@@ -83,6 +84,8 @@ fn Room.note_lengths(edit self, lengths: Lengths) {
   @lengths = lengths
   for track in Track.all { @lineups.of(track).wake(@available(track)) }
 }
+
+fn Room.total_queued(self) -> Int { @lengths.simple + @lengths.complex }
 
 fn Room.enter_doorway(edit self, caseworker: Caseworker, track: Track) {
   @lineups.of(track).enter_doorway(caseworker)

@@ -23,6 +23,10 @@ pub proof fn order_is_total(a: Place, b: Place, c: Place) {
 // With a lane for each priority, both the next request and the oldest are at the front of one.
 type Lane = SortedMap<(Date, Number), ()>
 
+// A place that changes lanes may free nothing in the old one. In the new one it takes 16 bytes of a
+// block that may be half empty, and the allocator adds a little.
+pub const bytes_to_expedite = 36
+
 pub type Queue { expedited: Lane = SortedMap.new(), standard: Lane = SortedMap.new() }
   claim @expedited.is_valid() and @standard.is_valid()
 
