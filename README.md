@@ -47,6 +47,7 @@ A refusal is `ERR` and a word. These change nothing, and leave the connection op
 
 | Word | Why |
 |-|-|
+| `unknown` | The line isn't a command, as when it's blank or in lower case |
 | `syntax` | An argument is missing, extra or malformed |
 | `future` | A date is after today |
 | `early` | The request would be perfected before it was received |
@@ -57,7 +58,9 @@ A refusal is `ERR` and a word. These change nothing, and leave the connection op
 | `unheld` | This connection doesn't hold that request |
 | `unavailable` | The disk is full or failing, so try again later. Or the memory is too full for `ENTER` and `PERFECT`, which work again once the server is given more |
 
-The connection is closed after `unknown` (the line isn't a command), `long` (it's over 4,096 bytes), `busy` (there are too many connections), `stopping` (the server is shutting down) and `unconfirmed` (the disk failed). After `unconfirmed`, or no reply, a change may or may not have been saved, so look before you send it again.
+But `unknown` closes a connection that hasn't yet had an `OK`, and none of its later lines run, since it may be speaking another protocol.
+
+Any connection is closed after `long` (the line is over 4,096 bytes), `busy` (there are too many connections), `stopping` (the server is shutting down) and `unconfirmed` (the disk failed). After `unconfirmed`, or no reply, a change may or may not have been saved, so look before you send it again.
 
 ## What's proved
 

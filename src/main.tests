@@ -28,6 +28,8 @@ fn post(connection: Str, line: Str) {
   expect write_bytes(connection, "{line}\n", 10ms).bytes().is_empty()
 }
 
+fn too_long() -> Text { "SHOW {"1".repeat(5_000)}" }
+
 fn brief(reply: Str) -> Text { reply.cut_text(" received=").0 }
 
 fn receive(connection: Str) -> Text {
@@ -149,7 +151,7 @@ test "a request goes back to its place however its holder's connection ends" {
     for date in ["2027-02-01", "2027-02-02", "2027-02-03"] { enter(date) }
     expect ask("ann", "TAKE simple") == "OK 1 simple standard held"
     expect ask("bo", "TAKE simple") == "OK 2 simple standard held"
-    if each(true, false) { close("ann") } else { expect ask("ann", "BYE") == "ERR unknown" }
+    if each(true, false) { close("ann") } else { expect ask("ann", too_long()) == "ERR long" }
 
     expect ask("cy", "TAKE simple") == "OK 1 simple standard held"
     expect ask("bo", "FINISH 2") == "OK 2 simple standard finished"
@@ -342,13 +344,80 @@ test "today is the date in the server's time zone" {
   })
 }
 
-test "a line that isn't a command, or is too long, closes the connection" {
+test "a first line that isn't a command, or is too long, closes the connection" {
   with_server(() => {
-    (line, error) = each(("HELLO", "unknown"), ("SHOW {"1".repeat(5_000)}", "long"))
+    (line, error) = each(("HELLO", "unknown"), (too_long(), "long"))
     reply = write_bytes("stranger", "{line}\nENTER 2027-02-01 - 1 0 Maps\n", 1s)
     expect reply.bytes() == "ERR {error}\n"
     expect reply.is_closed()
     expect ask("clerk", "SHOW 1") == "ERR missing"
+  })
+}
+
+test "until a connection has had an OK, a line that isn't a command closes it" {
+  with_server(() => {
+    enter("2027-02-01")
+    (line, error) = each(("SHOW 9", "missing"), ("SHOW", "syntax"), ("TAKE complex 0", "empty"))
+    reply = write_bytes("stranger", "{line}\nHELLO\nEXPEDITE 1\n", 1s)
+    expect reply.bytes() == "ERR {error}\nERR unknown\n"
+    expect reply.is_closed()
+    expect ask("clerk", "SHOW 1") == "OK 1 simple standard queued"
+  })
+}
+
+test "after any OK, a line that isn't a command is refused, and later lines run" {
+  with_server(() => {
+    slip = each("", " \t\r", "finish 1", "GET / HTTP/1.1")
+    expect send("boss", "REPORT simple\nSHOW 1\n{slip}\n{slip}\nSHOW 1").lines() == [
+      "OK length=0 oldest=- age_days=-",
+      "ERR missing",
+      "ERR unknown",
+      "ERR unknown",
+      "ERR missing",
+    ]
+  })
+}
+
+test "whatever a holder sends that isn't a command, they keep their request as it was" (
+  noise: List<u8>,
+) {
+  with_server(() => {
+    enter("2027-02-01")
+    held = send("ann", "TAKE simple")
+    post("bo", "TAKE simple")
+
+    // No command is in lower case.
+    line = noise.first_items(4_096).filter(byte => byte != '\n').lower_ascii()
+    for slip in [line, [0xff, 0xfe]] {
+      expect write_bytes("ann", concat([slip, "\n"]), 1s).bytes() == "ERR unknown\n"
+    }
+
+    wait(24h)
+    expect receive("bo") == ""
+    expect send("ann", "SHOW 1") == held
+    expect ask("ann", "FINISH 1") == "OK 1 simple standard finished"
+  })
+}
+
+test "a slip costs neither a holder nor a waiting caseworker their request" {
+  with_server(() => {
+    permits = "received=2026-12-01 perfected=2026-12-04 pages=40 offices=1 subject=Harbor permits"
+    expect ask("ann", "ENTER 2026-12-01 2026-12-04 40 1 Harbor permits").starts_with("OK 1 ")
+    expect ask("ann", "TAKE simple") == "OK 1 simple standard held"
+    post("bo", "TAKE simple")
+    for slip in ["finish 1", ""] { expect send("ann", slip) == "ERR unknown" }
+    expect receive("bo") == ""
+    expect send("ann", "FINISH 1") == "OK 1 simple standard finished {permits}"
+
+    maps = "received=2026-12-10 perfected=2026-12-10 pages=5 offices=0 subject=Flood maps"
+    post("bo", "")
+    expect ask("ann", "ENTER 2026-12-10 2026-12-10 5 0 Flood maps").starts_with("OK 2 ")
+    expect write_bytes("bo", "", 1s).bytes() == "OK 2 simple standard held {maps}\nERR unknown\n"
+    expect send("bo", "SHOW 2") == "OK 2 simple standard held {maps}"
+
+    reply = write_bytes("stranger", "SHOW 9\nHELLO\nEXPEDITE 2\n", 1s)
+    expect reply.bytes() == "ERR missing\nERR unknown\n" and reply.is_closed()
+    expect ask("ann", "SHOW 2") == "OK 2 simple standard held"
   })
 }
 
@@ -463,12 +532,12 @@ test "whatever fails, the requests of holders who have gone are the next to be t
     for date in ["2027-02-01", "2027-02-02", "2027-02-03"] { enter(date) }
     for holder in ["ann", "bo"] { expect ask(holder, "TAKE simple").ends_with(" held") }
     turns = simulate(() => tasks.map(["ann", "bo"], holder => {
-      goodbye = ask(holder, "BYE")
+      goodbye = ask(holder, too_long())
       (goodbye, ask("after {holder}", "TAKE simple 0"))
     }))
 
     // Each asks only once a holder has been sent away, so there's always one of those two for them.
-    if turns.all(((goodbye, _)) => goodbye == "ERR unknown") {
+    if turns.all(((goodbye, _)) => goodbye == "ERR long") {
       for (_, reply) in turns {
         expect reply is "OK 1 simple standard held" | "OK 2 simple standard held"
           or reply is "" | "ERR unavailable" | "ERR unconfirmed" | "ERR stopping"
@@ -595,10 +664,11 @@ test "a TAKE that's refused, or ends at once, holds up nobody behind it" {
 
 // ## Against the model
 
-// The model, with who is connected and who is waiting in line.
+// The model, with who is connected, who has had an OK and who is waiting in line.
 type Floor {
   model: Model = Model {},
   connected: Set<Worker> = Set(),
+  had_ok: Set<Worker> = Set(),
   line: List<(Worker, Track)> = [],
 }
 
@@ -636,9 +706,17 @@ fn Floor.send(edit self, step: Step) {
     @connected.add(worker)
   }
 
+  if step is :mistype(worker) {
+    refusal = write_bytes("worker-{worker}", "{line}\n", 2s)
+    expect refusal.bytes() == "ERR unknown\n" and refusal.is_closed() == not @had_ok.has(worker)
+    if refusal.is_closed() { @leave(worker) }
+    return
+  }
+
   reply = ask(if sender is some(worker) { "worker-{worker}" } else { "clerk" }, line)
   if @model.apply(step) is some(number) {
     expect reply == confirmation(@model.files[number - 1])
+    if sender is some(worker) { @had_ok.add(worker) }
   } else if step is :take_next(worker, track)
       and not @model.files.any(file => file.holder == worker) {
     expect reply == ""
@@ -651,6 +729,7 @@ fn Floor.send(edit self, step: Step) {
 
 fn Floor.leave(edit self, worker: Worker) {
   if @connected.swap_remove(worker) { close("worker-{worker}") }
+  @had_ok.swap_remove(worker)
   @line.retain(((waiter, _)) => waiter != worker)
   _ = @model.apply(:leave(worker))
 }
@@ -659,6 +738,7 @@ fn Floor.serve_line(edit self) {
   for (worker, track) in replace(edit @line, []) {
     if @model.apply(:take_next(worker, track)) is some(number) {
       expect receive("worker-{worker}") == confirmation(@model.files[number - 1])
+      @had_ok.add(worker)
     } else {
       @line.push((worker, track))
     }
@@ -679,6 +759,7 @@ fn line_for(step: Step) -> (Worker?, Text) {
     :take_next(worker, track) => (worker, "TAKE {track.name}")
     :finish(worker, number) => (worker, "FINISH {number}")
     :hand_back(worker, number) => (worker, "RETURN {number}")
+    :mistype(worker) => (worker, "finish 1")
     :leave(_) | :restart => panic("that step has no line")
   }
 }

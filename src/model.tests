@@ -14,6 +14,7 @@ pub type Step =
   | take_next(Worker, Track)
   | finish(Worker, Few)
   | hand_back(Worker, Few)
+  | mistype(Worker)
   | leave(Worker)
   | restart
 
@@ -75,6 +76,6 @@ pub fn Model.apply(edit self, step: Step) -> Int? {
       file.holder = none
       file.number
     }
-    :restart => none
+    :mistype(_) | :restart => none
   }
 }

@@ -21,6 +21,7 @@ fn apply(edit state: State, step: Step) -> Int? {
     :finish(worker, number) => :finish(caseworker(worker), number)
     :hand_back(worker, number) => :hand_back(caseworker(worker), number)
     :leave(worker) => :hand_back(caseworker(worker), try state.office.holds.get(caseworker(worker)))
+    :mistype(_) => return none  // It never reaches the state.
     :restart => {
       state = through_snapshot(state)
       return none

@@ -37,6 +37,7 @@ pub fn handle_connection(edit connection: listener.Connection, time_zone: Zone) 
   }
 
   visit = lobby.begin_visit()
+  var has_had_ok = false
   loop {
     connection.mark_idle()  // A shutdown doesn't wait for a connection that is between requests.
     line = connection.read_line(max_line_size)
@@ -48,7 +49,7 @@ pub fn handle_connection(edit connection: listener.Connection, time_zone: Zone) 
     ) catch e {
       match e {
         // The client may be speaking another protocol, so its later lines mustn't run as commands.
-        BadLine(:unknown) => return connection.send("ERR unknown\n")
+        BadLine(:unknown) if not has_had_ok => return connection.send("ERR unknown\n")
         BadLine(reason) => "ERR {reason.name}"
         Refusal(reason) => "ERR {reason.name}"
         listener.EndReason(reason) => fail reason
@@ -60,6 +61,7 @@ pub fn handle_connection(edit connection: listener.Connection, time_zone: Zone) 
       }
     }
 
+    if reply.starts_with("OK ") { has_had_ok = true }
     connection.send("{reply}\n")
   }
 }
