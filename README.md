@@ -50,6 +50,7 @@ A refusal is `ERR` and a word. These change nothing, and leave the connection op
 | `unknown` | The line isn't a command, as when it's blank or in lower case |
 | `syntax` | An argument is missing, extra or malformed |
 | `future` | A date is after today |
+| `past` | A date is before 1900-01-01 |
 | `early` | The request would be perfected before it was received |
 | `missing` | There's no such request |
 | `perfected`, `finished` | The request already is |

@@ -1,12 +1,13 @@
 // These tests run the real main on a simulated network, disk and clock. The date is 2027-03-01.
 import runtime
 import tasks
+import time { Date }
 import server/scenarios {
   becomes_true, checkpoint, close, move_clock, power_loss, send_sigterm, set_disk_fault, start,
   wait, write_bytes,
 }
 import ./model { File, Model, Step, Worker }
-import ./request { Track }
+import ./request { Intake, Track }
 
 with scenarios
 
@@ -62,6 +63,34 @@ test "a request is perfected once, and not before it was received" {
     expect ask("clerk", "PERFECT 1 2027-02-10") == "OK 1 simple standard queued"
     expect ask("clerk", "PERFECT 1 2027-02-11") == "ERR perfected"
     expect send("clerk", "SHOW 1").contains(" perfected=2027-02-10 ")
+  })
+}
+
+test "a date before 1900 is refused ahead of the office's own refusals, and changes nothing" {
+  with_server(() => {
+    move_clock(24h * -53)  // It's now 2027-01-07.
+    for date in ["2026-12-04", "2026-12-10"] {
+      expect ask("ann", "ENTER 2026-12-01 {date} 5 0 Maps").starts_with("OK ")
+    }
+
+    for line in [
+      "ENTER 0226-12-01 0226-12-04 5 0 Maps",
+      "ENTER 1899-12-31 - 5 0 Maps",
+      "ENTER 2026-12-01 0226-12-04 5 0 Maps",
+      "ENTER 0226-12-01 2099-01-01 5 0 Maps",
+      "PERFECT 9 1899-12-31",
+      "PERFECT 1 1899-12-31",
+    ] {
+      reply = write_bytes("ann", "{line}\n", 1s)
+      expect reply.bytes() == "ERR past\n" and not reply.is_closed()
+    }
+
+    expect ask("ann", "ENTER 2099-01-01 0226-12-04 5 0 Maps") == "ERR future"
+    expect send("ann", "ENTER 1900-01-01 - 200 0 Deeds")
+      == "OK 3 complex standard incomplete received=1900-01-01 perfected=- pages=200 offices=0 subject=Deeds"
+    expect ask("ann", "PERFECT 3 1899-12-31") == "ERR past"
+    expect ask("ann", "PERFECT 3 1900-01-01") == "OK 3 complex standard queued"
+    expect ask("ann", "REPORT complex") == "OK length=1 oldest=3 age_days=46392"
   })
 }
 
@@ -447,6 +476,29 @@ test "requests outlast a shutdown and a power failure" {
     expect send("c", "SHOW 1") == first
     expect send("c", "SHOW 2") == second
     expect send("c", "REPORT complex") == "OK length=1 oldest=1 age_days=26"
+  })
+}
+
+// It saves requests as a build with no earliest date did, by giving them straight to the engine.
+fn save_mistyped_request() {
+  with Engine = state_machine.new(), Lobby = Room() {
+    engine.run("data", () => {
+      for (year, subject) in [(2026, "Maps"), (226, "Deeds")] {
+        (received, perfected) = (Date { year, month: 12, day: 1 }, Date { year, month: 12, day: 4 })
+        intake = Intake { received, perfected, pages: 5, offices: 0, subject }
+        _ = engine.execute(:enter(intake)) catch _ { panic("the request wasn't saved") }
+      }
+    })
+  }
+}
+
+test "a request that was saved with a date before 1900 keeps its dates and its place" {
+  scenarios.run(main, autostart: false, settings: ["--listen", "127.0.0.1:8090"], () => {
+    scenarios.main_host().run_function(() => save_mistyped_request())
+    start([])
+    expect send("ann", "TAKE simple")
+      == "OK 2 simple standard held received=0226-12-01 perfected=0226-12-04 pages=5 offices=0 subject=Deeds"
+    expect ask("bo", "TAKE simple") == "OK 1 simple standard held"
   })
 }
 

@@ -5,6 +5,8 @@ import time { Date }
 import ./office { Report }
 import ./request { Count, Intake, Number, Request, Stage, Subject, Track }
 
+const earliest_date = Date { year: 1900, month: 1, day: 1 }
+
 pub type Message =
   | enter(Intake)
   | perfect(Number, Date)
@@ -19,6 +21,7 @@ pub type BadLine =
   | unknown  // It isn't a command.
   | syntax   // An argument is missing, extra or malformed.
   | future   // A date is after today.
+  | past     // A date is before 1900.
 
 pub fn parse(line: [u8], today: Date) -> Message fails BadLine {
   words = line.words().list()
@@ -66,12 +69,13 @@ fn parse_subject(words: [[u8]]) -> Subject {
   Subject.of(text) else fail BadLine.syntax
 }
 
-// A mistyped year mustn't send a request to the back of its queue for decades.
+// A mistyped year mustn't send a request to the front of its queue, or to the back for decades.
 fn parse_date(word: [u8], today: Date) -> Date {
-  claim if succeeds { result <= today }
+  claim if succeeds { earliest_date <= result <= today }
 
   date = Date.parse(word) else fail BadLine.syntax
   if date > today { fail BadLine.future }
+  if date < earliest_date { fail BadLine.past }
   date
 }
 

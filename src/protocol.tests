@@ -33,6 +33,31 @@ test "a date may be today, but no later" {
   expect parse("ENTER 2027-03-01 2072-03-01 1 0 Maps", today) fails :future
 }
 
+test "a date may be in 1900, but no earlier, and the first bad date decides" {
+  dates: List<(Str, BadLine?)> = [
+    ("0000-01-01", :past),
+    ("0226-12-01", :past),
+    ("1899-12-31", :past),
+    ("1900-01-01", none),
+    ("2027-03-01", none),
+    ("2027-03-02", :future),
+    ("9999-12-31", :future),
+    ("1899-02-30", :syntax),
+  ]
+  for (first, first_fault) in dates {
+    expect fault_in("PERFECT 1 {first}") == first_fault
+    expect fault_in("ENTER {first} - 1 0 Maps") == first_fault
+    for (second, second_fault) in dates {
+      expect fault_in("ENTER {first} {second} 1 0 Maps") == (first_fault else second_fault)
+    }
+  }
+}
+
+fn fault_in(line: Str) -> BadLine? {
+  _ = parse(line, today) catch fault { return fault }
+  none
+}
+
 test "the words of a subject are joined by single spaces" {
   expect parse("ENTER 2027-03-01 - 1 0  Old \t maps\r", today) is :enter(intake)
     and intake.subject == "Old maps"
