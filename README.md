@@ -76,6 +76,12 @@ Any connection is closed after `long` (the line is over 4,096 bytes), `busy` (th
 - A report's length is the number of requests queued in that track, and none of them was perfected before the one that it calls oldest. Of those that share its date, it's the one that would be taken first.
 - The commands that are marked to be refused when memory is short are just those that add a request, or queue one for the first time. The refusal itself is only tested.
 
+**Lines and dates** (src/talk.stet and src/protocol.stet).
+
+- No line records a date that's before 1900, or after the day that the server takes to be today. Working out that day is only tested, and so is that the dates in between are accepted.
+- A line that can't be parsed is refused with the parser's reason, and neither reads nor changes any request. Which lines those are is only tested.
+- Once a connection has had an `OK`, no reply to a line closes it, except for a change that's `unconfirmed`. That leaves out `long`, `stopping`, timeouts and running out of memory. Closing a connection that has had no `OK` is only tested.
+
 **Snapshots** (src/proofs/snapshot.stet). Restoring a snapshot's rows in order gives back the same requests, holders, queues and next number. Each row and each logged command reads back from its bytes as it was written. Getting those bytes to the disk and back is server/state_machine's job, which is only tested here.
 
 **Abandoned requests** (src/lobby.stet, src/engine.stet, src/talk.stet and src/main.stet). A *sweep* returns them to their queues. Each of these steps is proved by itself. That together they let no later request go ahead, however connections and sweeps overlap, is only tested. So is that a sweep ever succeeds.
@@ -90,13 +96,14 @@ Any connection is closed after `long` (the line is over 4,096 bytes), `busy` (th
 
 Everything else:
 
-- Parsing lines, turning each into its command, wording replies, and the age in days.
+- The rest of parsing lines, turning each into its command, wording replies, and the age in days.
 - Waiting, its order and its timeouts.
 - Giving each connection its own identity, and noticing that it has ended.
 - That confirmed changes survive a crash, a power failure or a bad disk, even during a snapshot.
+- That full memory disconnects nobody who sends one line at a time, and that enough room is kept for `EXPEDITE`.
 - `ERR unavailable`, `unconfirmed`, `busy`, `long` and `stopping`.
 
-The tests compare both the saved state and the whole server with a plain model of the office. They also use scripted clients, simulated faults, and the built server with 200 clients at once, and with its memory and its connections full.
+The tests compare both the saved state and the whole server with a plain model of the office. They also use scripted clients, simulated faults, and the built server with 200 clients at once, with its memory and its connections full, and with each kind of command sent in bulk on full memory.
 
 ## What's checked at run time
 

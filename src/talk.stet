@@ -36,17 +36,24 @@ pub fn handle_connection(edit connection: listener.Connection, time_zone: Zone) 
     }
   }
 
+  // Once it has said OK, the only refusal that makes it hang up is a change that's in doubt.
+  claim if succeeds {
+    respond never returned _ or any respond failed problem {
+      problem is error.Error(failure) and not failure.had_no_effect()
+    }
+  }
+
   visit = lobby.begin_visit()
   var has_had_ok = false
   loop {
     connection.mark_idle()  // A shutdown doesn't wait for a connection that is between requests.
     line = connection.read_line(max_line_size)
-    reply = respond(
-      edit connection,
-      visit.caseworker,
-      line,
-      time_zone.to_local(Clock.now()).date,
-    ) catch e {
+    today = time_zone.to_local(Clock.now()).date
+    reply = {
+      confirmation = respond(edit connection, visit.caseworker, line, today)
+      has_had_ok = true
+      confirmation
+    } catch e {
       match e {
         // The client may be speaking another protocol, so its later lines mustn't run as commands.
         BadLine(:unknown) if not has_had_ok => return connection.send("ERR unknown\n")
@@ -61,7 +68,6 @@ pub fn handle_connection(edit connection: listener.Connection, time_zone: Zone) 
       }
     }
 
-    if reply.starts_with("OK ") { has_had_ok = true }
     connection.send("{reply}\n")
   }
 }
@@ -72,6 +78,20 @@ fn respond(
   line: [u8],
   today: Date,
 ) -> Text {
+  // A line that can't be parsed is refused for that reason, and never reaches the requests.
+  claim every protocol.parse failed fault { fails BadLine(reason) and reason == fault }
+  claim before engine.call_all(_) { protocol.parse returned _ }
+
+  // No date before 1900 or after today is newly recorded.
+  claim before engine.execute(command) {
+    match command {
+      :enter(intake) => is_credible(intake.received, today)
+        and if intake.perfected is some(date) { is_credible(date, today) }
+      :perfect(_, date) => is_credible(date, today)
+      :expedite(_) | :take_next(_, _) | :finish(_, _) | :hand_back(_, _) => true
+    }
+  }
+
   match protocol.parse(line, today) {
     :enter(intake) => confirm(engine.execute(:enter(intake)))
     :perfect(number, date) => confirm(engine.execute(:perfect(number, date)))
@@ -89,6 +109,8 @@ fn respond(
     :report(track) => "OK {protocol.describe_report(engine.report(track), today)}"
   }
 }
+
+spec fn is_credible(date: Date, today: Date) -> Bool { date.year >= 1900 and date <= today }
 
 fn end_hold(edit connection: listener.Connection, command: Command) -> Text {
   request = engine.execute(command)
