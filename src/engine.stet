@@ -7,7 +7,7 @@ import server/state_machine
 import ./lobby { Lobby }
 import ./office { Refusal, Report }
 import ./queue
-import ./request { Caseworker, Number, Request, Track }
+import ./request { ConnectionId, Number, Request, Track }
 import ./state { Command, Finding, Query, State, may_grow }
 
 const mismatch = "a reply matches its call"
@@ -50,7 +50,7 @@ fn has_room_to_grow() -> Bool {
 }
 
 // An abandoned request may belong ahead of all that are queued, so it has to go back first.
-pub fn take_next(caseworker: Caseworker, track: Track) -> Request {
+pub fn take_next(caseworker: ConnectionId, track: Track) -> Request {
   // It looks again for each try, since a holder may have left while this caseworker waited.
   claim before execute(_) { last Lobby.sweep_status() returned :done }
 
@@ -69,7 +69,7 @@ pub fn report(track: Track) -> Report {
   found
 }
 
-pub fn is_holding(caseworker: Caseworker) -> Bool {
+pub fn is_holding(caseworker: ConnectionId) -> Bool {
   :is_holding(found) = look_up(:is_holding(caseworker)) else panic(mismatch)
   found
 }
@@ -154,7 +154,7 @@ fn return_abandoned() -> Bool {
   calls.is_empty() or call_all(calls).all(reply => reply is not :failed(_))
 }
 
-fn all_holds() -> Map<Caseworker, Number> {
+fn all_holds() -> Map<ConnectionId, Number> {
   :holds(found) = look_up(:holds) else panic(mismatch)
   found
 }

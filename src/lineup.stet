@@ -7,13 +7,13 @@ must only panic explicitly
 
 import tasks
 import server/waiters { Waiters }
-import ./request { Caseworker, Track }
+import ./request { ConnectionId, Track }
 
 pub const key = "lineup"  // Each Lineup has its own waiters, so one key does for all.
 
 const turn_came = tasks.Notify.new()
 
-pub type Lineup { doorway: List<Caseworker> = [], waiting: Waiters = Waiters.new() }
+pub type Lineup { doorway: List<ConnectionId> = [], waiting: Waiters = Waiters.new() }
 
 pub type Lineups { simple: Lineup = Lineup {}, complex: Lineup = Lineup {} }
 
@@ -28,16 +28,16 @@ pub fn Lineups.of(self, track: Track) -> edit Lineup {
 
 // ## The doorway
 
-pub fn Lineup.enter_doorway(edit self, caseworker: Caseworker) { @doorway.push(caseworker) }
+pub fn Lineup.enter_doorway(edit self, connection: ConnectionId) { @doorway.push(connection) }
 
-pub fn Lineup.leave_doorway(edit self, caseworker: Caseworker) {
-  @doorway.retain(other => other != caseworker)
+pub fn Lineup.leave_doorway(edit self, connection: ConnectionId) {
+  @doorway.retain(other => other != connection)
   if @doorway.first() is some(first) { turn_of(first).wake_all() }
 }
 
 // When there's a request for everyone, they needn't go one by one, and can share a save.
-pub fn Lineup.is_turn_of(self, caseworker: Caseworker, queued: Size) -> Bool {
-  @doorway.first() == caseworker or @has_spare(@doorway.size, queued)
+pub fn Lineup.is_turn_of(self, connection: ConnectionId, queued: Size) -> Bool {
+  @doorway.first() == connection or @has_spare(@doorway.size, queued)
 }
 
 // Whether that many requests are left once each of the waiters has had one.
@@ -45,9 +45,9 @@ pub fn Lineup.has_spare(self, wanted: Size, queued: Size) -> Bool {
   queued >= wanted and queued - wanted >= @waiting.count()
 }
 
-// It's woken when that caseworker comes to the front of the doorway.
-pub fn turn_of(caseworker: Caseworker) -> tasks.Notify {
-  turn_came.derive(Int.wrap(caseworker.value.low))
+// It's woken when that connection comes to the front of the doorway.
+pub fn turn_of(connection: ConnectionId) -> tasks.Notify {
+  turn_came.derive(Int.wrap(connection.value.low))
 }
 
 // ## The waiters

@@ -7,7 +7,7 @@ import tasks
 import uuid
 import server/waiters
 import ./lineup { Lineups }
-import ./request { Caseworker, Track }
+import ./request { ConnectionId, Track }
 import ./state { Lengths }
 
 const sweep_changed = tasks.Notify.new()
@@ -34,11 +34,11 @@ pub shared port Lobby = Room {
 pub type SweepStatus = due | running | failed | done
 
 pub type Room {
-  present: Set<Caseworker> = Set(),
+  present: Set<ConnectionId> = Set(),
 
   // Those present who have ever tried to take a request, and so may hold one. Nobody joins them
   // while a sweep is owed, so no stream of departures can keep caseworkers waiting for good.
-  takers: Set<Caseworker> = Set(),
+  takers: Set<ConnectionId> = Set(),
   sweep: SweepStatus = :due,  // All of the last run's holders have gone.
   lineups: Lineups = Lineups(),
 
@@ -48,12 +48,12 @@ pub type Room {
 }
   // A sweep takes requests from those who aren't present, so nobody drops out except by leaving.
   claim every method except [depart] {
-    every caseworker in old @present { @present.has(caseworker) }
+    every connection in old @present { @present.has(connection) }
   }
 
   // No taker leaves without a sweep coming due.
   claim every method {
-    every caseworker in old @takers { @takers.has(caseworker) or @sweep is :due }
+    every connection in old @takers { @takers.has(connection) or @sweep is :due }
   }
 
   // Only a sweep's end lets caseworkers take again, and only a sweep that began since it came due.
@@ -87,16 +87,16 @@ fn Room.note_lengths(edit self, lengths: Lengths) {
 
 fn Room.total_queued(self) -> Int { @lengths.simple + @lengths.complex }
 
-fn Room.enter_doorway(edit self, caseworker: Caseworker, track: Track) {
-  @lineups.of(track).enter_doorway(caseworker)
+fn Room.enter_doorway(edit self, connection: ConnectionId, track: Track) {
+  @lineups.of(track).enter_doorway(connection)
 }
 
-fn Room.leave_doorway(edit self, caseworker: Caseworker, track: Track) {
-  @lineups.of(track).leave_doorway(caseworker)
+fn Room.leave_doorway(edit self, connection: ConnectionId, track: Track) {
+  @lineups.of(track).leave_doorway(connection)
 }
 
-fn Room.is_turn_of(self, caseworker: Caseworker, track: Track) -> Bool {
-  @lineups.of(track).is_turn_of(caseworker, @available(track))
+fn Room.is_turn_of(self, connection: ConnectionId, track: Track) -> Bool {
+  @lineups.of(track).is_turn_of(connection, @available(track))
 }
 
 fn Room.has_spare_request(self, track: Track) -> Bool {
@@ -115,49 +115,49 @@ fn Room.available(self, track: Track) -> Size {
 }
 
 // A place in a track's doorway, which is kept until this is dropped.
-pub unique type Ticket { caseworker: Caseworker, track: Track }
-  cleanup Lobby.leave_doorway(caseworker, track)
+pub unique type Ticket { connection: ConnectionId, track: Track }
+  cleanup Lobby.leave_doorway(connection, track)
 
-pub fn take_ticket(caseworker: Caseworker, track: Track) -> Ticket {
-  ticket = Ticket { caseworker, track }
-  Lobby.enter_doorway(caseworker, track)
+pub fn take_ticket(connection: ConnectionId, track: Track) -> Ticket {
+  ticket = Ticket { connection, track }
+  Lobby.enter_doorway(connection, track)
   ticket
 }
 
 pub fn Ticket.wait_for_turn(self) {
-  _ = lineup.turn_of(@caseworker).wait_until(forever, () => Lobby.is_turn_of(@caseworker, @track))
+  _ = lineup.turn_of(@connection).wait_until(forever, () => Lobby.is_turn_of(@connection, @track))
 }
 
 // ## Coming and going
 
-fn Room.arrive(edit self, caseworker: Caseworker) {
-  claim @present.has(caseworker)
+fn Room.arrive(edit self, connection: ConnectionId) {
+  claim @present.has(connection)
 
-  @present.add(caseworker)
+  @present.add(connection)
 }
 
-fn Room.note_taker(edit self, caseworker: Caseworker) {
-  claim @takers.has(caseworker)
+fn Room.note_taker(edit self, connection: ConnectionId) {
+  claim @takers.has(connection)
 
-  @takers.add(caseworker)
+  @takers.add(connection)
 }
 
-fn Room.depart(edit self, caseworker: Caseworker) {
-  claim not @present.has(caseworker) and not @takers.has(caseworker)
-  claim every other in old @present { other == caseworker or @present.has(other) }
+fn Room.depart(edit self, connection: ConnectionId) {
+  claim not @present.has(connection) and not @takers.has(connection)
+  claim every other in old @present { other == connection or @present.has(other) }
 
-  @present.swap_remove(caseworker)
-  if @takers.swap_remove(caseworker) { set_status(edit @sweep, :due) }
+  @present.swap_remove(connection)
+  if @takers.swap_remove(connection) { set_status(edit @sweep, :due) }
 }
 
-fn Room.is_present(self, caseworker: Caseworker) -> Bool { @present.has(caseworker) }
+fn Room.is_present(self, connection: ConnectionId) -> Bool { @present.has(connection) }
 
 // However a connection ends, even in a panic, its Visit is dropped, and that runs the cleanup.
-pub unique type Visit { pub readonly caseworker: Caseworker } cleanup Lobby.depart(caseworker)
+pub unique type Visit { pub readonly connection: ConnectionId } cleanup Lobby.depart(connection)
 
 pub fn begin_visit() -> Visit {
-  visit = Visit { caseworker: Caseworker(uuid.v4(Random.bytes(16))) }
-  Lobby.arrive(visit.caseworker)
+  visit = Visit { connection: ConnectionId(uuid.v4(Random.bytes(16))) }
+  Lobby.arrive(visit.connection)
   visit
 }
 

@@ -1,6 +1,6 @@
 import uuid { Uuid }
 
-const ann = Caseworker(Uuid { high: 0, low: 1 })
+const ann = ConnectionId(Uuid { high: 0, low: 1 })
 
 // Ann is connected, and the sweep that a start calls for is done.
 fn open_room() -> Room {

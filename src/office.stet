@@ -3,7 +3,7 @@ must only panic explicitly
 
 import time { Date }
 import ./queue { Place, Queue }
-import ./request { Caseworker, Intake, Number, Request, Track }
+import ./request { ConnectionId, Intake, Number, Request, Track }
 
 pub type Refusal =
   | missing    // There's no request with that number.
@@ -18,7 +18,7 @@ pub data Report { length: Size, oldest: Place? }
 
 pub type Office {
   pub readonly requests: Map<Number, Request> = Map(),
-  pub readonly holds: Map<Caseworker, Number> = Map(),
+  pub readonly holds: Map<ConnectionId, Number> = Map(),
   last_number: Number = 0,
   simple: Queue = Queue(),
   complex: Queue = Queue(),
@@ -180,7 +180,7 @@ pub spec fn goes_before(a: Request, b: Request) -> Bool {
   (not a.is_expedited, a_date, a.number) < (not b.is_expedited, b_date, b.number)
 }
 
-pub fn Office.take_next(edit self, caseworker: Caseworker, track: Track) -> Request {
+pub fn Office.take_next(edit self, caseworker: ConnectionId, track: Track) -> Request {
   // A free caseworker always gets a request if the track has one.
   claim succeeds
     == (not (old @holds).has(caseworker)
@@ -205,7 +205,7 @@ pub fn Office.take_next(edit self, caseworker: Caseworker, track: Track) -> Requ
   @store(Request { ..@requests[first.number], stage: :held(caseworker) })
 }
 
-pub fn Office.finish(edit self, caseworker: Caseworker, number: Number) -> Request {
+pub fn Office.finish(edit self, caseworker: ConnectionId, number: Number) -> Request {
   claim succeeds == ((old @requests).get(number)?.stage == :held(caseworker))
   claim if fails { identical(self, old self) }
   claim if succeeds {
@@ -217,7 +217,7 @@ pub fn Office.finish(edit self, caseworker: Caseworker, number: Number) -> Reque
 }
 
 // The request keeps all that decides its place, so it goes back to where it was.
-pub fn Office.hand_back(edit self, caseworker: Caseworker, number: Number) -> Request {
+pub fn Office.hand_back(edit self, caseworker: ConnectionId, number: Number) -> Request {
   claim succeeds == ((old @requests).get(number)?.stage == :held(caseworker))
   claim if fails { identical(self, old self) }
   claim if succeeds {
@@ -228,7 +228,7 @@ pub fn Office.hand_back(edit self, caseworker: Caseworker, number: Number) -> Re
   @store(Request { ..@find_held(caseworker, number), stage: :queued })
 }
 
-fn Office.find_held(self, caseworker: Caseworker, number: Number) -> Request {
+fn Office.find_held(self, caseworker: ConnectionId, number: Number) -> Request {
   request = @find(number)
   if request.stage != :held(caseworker) { fail Refusal.unheld }
   request

@@ -16,10 +16,10 @@ pub type Count = Int where it >= 0
 // Caseworkers read a subject in a terminal, so it can't hold control characters.
 pub type Subject = Text where is_subject(it)
 
-// A caseworker is one connection. The id is random, so it isn't used again, even after a restart.
-pub type Caseworker = distinct Uuid
+// It's random, so it isn't used again, even after a restart.
+pub type ConnectionId = distinct Uuid
 
-pub type Stage = incomplete | queued | held(Caseworker) | finished
+pub type Stage = incomplete | queued | held(ConnectionId) | finished
 
 // What a clerk supplies to enter a request.
 pub data Intake { received: Date, perfected: Date?, pages: Count, offices: Count, subject: Subject }

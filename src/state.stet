@@ -9,7 +9,7 @@ import bytes { Bytes }
 import time { Date }
 import server/state_machine
 import ./office { Office, Refusal, Report, changed_only, goes_before, is_unharmed }
-import ./request { Caseworker, Intake, Number, Request, Track }
+import ./request { ConnectionId, Intake, Number, Request, Track }
 
 pub type State { office: Office = Office(), commands_run: Int = 0 }
 
@@ -20,22 +20,22 @@ pub type Command =
   | enter(Intake)
   | perfect(Number, Date)
   | expedite(Number)
-  | take_next(Caseworker, Track)
-  | finish(Caseworker, Number)
-  | hand_back(Caseworker, Number)
+  | take_next(ConnectionId, Track)
+  | finish(ConnectionId, Number)
+  | hand_back(ConnectionId, Number)
 
 pub Command is Bytes
 
 // When memory is short, no request is entered or joins a queue, and work on the others goes on.
 pub fn may_grow(command: Command) -> Bool { command is :enter(_) | :perfect(_, _) }
 
-pub type Query = request(Number) | report(Track) | is_holding(Caseworker) | holds | lengths
+pub type Query = request(Number) | report(Track) | is_holding(ConnectionId) | holds | lengths
 
 pub type Finding =
   | request(Request?)
   | report(Report)
   | is_holding(Bool)
-  | holds(Map<Caseworker, Number>)
+  | holds(Map<ConnectionId, Number>)
   | lengths(Lengths)
 
 pub type Row = commands_run(Int) | request(Request)
@@ -102,7 +102,7 @@ pub fn State.look_up(self, query: Query) -> Finding {
     :report(track) => result is :report(found) and found == @office.report(track)
     :is_holding(caseworker) =>
       result is :is_holding(found) and found == holds_any(@office, caseworker)
-    :holds => result is :holds(found) and every caseworker: Caseworker, number: Number {
+    :holds => result is :holds(found) and every caseworker: ConnectionId, number: Number {
       (found.get(caseworker) == number)
         == (@office.requests.get(number)?.stage == :held(caseworker))
     }
@@ -190,7 +190,7 @@ spec fn entries_for(request: Request?) -> Int {
   if kept.stage is :queued | :held(_) { 2 } else { 1 }
 }
 
-spec fn holds_any(office: Office, caseworker: Caseworker) -> Bool {
+spec fn holds_any(office: Office, caseworker: ConnectionId) -> Bool {
   any _, request in office.requests { request.stage == :held(caseworker) }
 }
 

@@ -4,7 +4,7 @@ import ./model { Day, Model, Step, Worker }
 
 fn date(day: Day) -> Date { Date { year: 2027, month: 1, day } }
 
-fn caseworker(worker: Worker) -> Caseworker { Caseworker(Uuid { high: 0, low: worker }) }
+fn caseworker(worker: Worker) -> ConnectionId { ConnectionId(Uuid { high: 0, low: worker }) }
 
 fn apply(edit state: State, step: Step) -> Int? {
   command: Command = match step {

@@ -11,7 +11,7 @@ import ./lineup
 import ./lobby { Lobby }
 import ./office { Refusal }
 import ./protocol { BadLine }
-import ./request { Caseworker, Request, Track }
+import ./request { ConnectionId, Request, Track }
 import ./state { Command }
 
 const max_line_size = 4_096
@@ -50,7 +50,7 @@ pub fn handle_connection(edit connection: listener.Connection, time_zone: Zone) 
     line = connection.read_line(max_line_size)
     today = time_zone.to_local(Clock.now()).date
     reply = {
-      confirmation = respond(edit connection, visit.caseworker, line, today)
+      confirmation = respond(edit connection, visit.connection, line, today)
       has_had_ok = true
       confirmation
     } catch e {
@@ -74,7 +74,7 @@ pub fn handle_connection(edit connection: listener.Connection, time_zone: Zone) 
 
 fn respond(
   edit connection: listener.Connection,
-  caseworker: Caseworker,
+  caseworker: ConnectionId,
   line: [u8],
   today: Date,
 ) -> Text {
@@ -123,7 +123,7 @@ type Attempt = taken(Request) | refused(Refusal) | failed(error.Error)
 
 fn wait_to_take(
   edit connection: listener.Connection,
-  caseworker: Caseworker,
+  caseworker: ConnectionId,
   track: Track,
   timeout: Duration,
 ) -> Request {
@@ -148,7 +148,7 @@ fn wait_to_take(
 
 // Returns none if the caseworker has to join the waiters. Nothing may wait between this and that,
 // or the next in the doorway could pass them.
-fn try_from_doorway(caseworker: Caseworker, track: Track) -> Attempt? {
+fn try_from_doorway(caseworker: ConnectionId, track: Track) -> Attempt? {
   ticket = lobby.take_ticket(caseworker, track)
 
   // Tell them now, and not after a wait that could only end in this refusal.
@@ -160,7 +160,7 @@ fn try_from_doorway(caseworker: Caseworker, track: Track) -> Attempt? {
 }
 
 // Returns none if another caseworker got there first, so that this one goes on waiting.
-fn try_to_take(caseworker: Caseworker, track: Track) -> Attempt? {
+fn try_to_take(caseworker: ConnectionId, track: Track) -> Attempt? {
   request = engine.take_next(caseworker, track) catch e {
     return match e {
       Refusal(:empty) => none
