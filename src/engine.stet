@@ -2,12 +2,14 @@
 // it changed or saw is on disk.
 import error
 import tasks
+import time { Date }
+import zone { Zone }
 import server/config
 import server/state_machine
 import ./lobby { Lobby }
 import ./office { Refusal, Report }
 import ./queue
-import ./request { ConnectionId, Number, Request, Track }
+import ./request { ConnectionId, Hold, Number, Request, Track }
 import ./state { Command, Finding, Query, State, may_grow }
 
 const mismatch = "a reply matches its call"
@@ -50,14 +52,16 @@ fn has_room_to_grow() -> Bool {
 }
 
 // An abandoned request may belong ahead of all that are queued, so it has to go back first.
-pub fn take_next(caseworker: ConnectionId, track: Track) -> Request {
+pub fn take_next(caseworker: ConnectionId, track: Track, time_zone: Zone) -> Request {
   // It looks again for each try, since a holder may have left while this caseworker waited.
   claim before execute(_) { last Lobby.sweep_status() returned :done }
 
   lobby.wait_for_sweep()
   Lobby.note_taker(caseworker)
-  execute(:take_next(caseworker, track))
+  execute(:take_next(Hold { caseworker, taken: today(time_zone) }, track))
 }
+
+pub fn today(time_zone: Zone) -> Date { time_zone.to_local(Clock.now()).date }
 
 pub fn find_request(number: Number) -> Request {
   :request(found) = look_up(:request(number)) else panic(mismatch)

@@ -1,10 +1,11 @@
 // These tests run the real main on a simulated network, disk and clock. The date is 2027-03-01.
+import codec
 import runtime
 import tasks
 import time { Date }
 import server/scenarios {
   becomes_true, checkpoint, close, move_clock, power_loss, send_sigterm, set_disk_fault, start,
-  wait, write_bytes,
+  wait, write_bytes, write_file,
 }
 import ./model { File, Model, Step, Worker }
 import ./request { Intake, Track }
@@ -499,6 +500,28 @@ test "a request that was saved with a date before 1900 keeps its dates and its p
     expect send("ann", "TAKE simple")
       == "OK 2 simple standard held received=0226-12-01 perfected=0226-12-04 pages=5 offices=0 subject=Deeds"
     expect ask("bo", "TAKE simple") == "OK 1 simple standard held"
+  })
+}
+
+// Writes the files that the build from before names left, when it was stopped by SIGTERM after a
+// caseworker took the request from `ENTER 2026-12-01 2026-12-04 5 0 Maps`.
+fn write_old_data() {
+  rows = codec.from_hex(
+    [
+      "31393038393438323636202332203133370a0a3432373933353832303920302052c1188b03c118378877121e362f",
+      "3e766b306c537757dd49f5c0645a1934510501193751444d61707300000a0a323138343231333439362031200a",
+    ].join("")
+  ) else panic("it's hex")
+  write_file("data/state_machine.0", "\n{"-".repeat(62)}\n")
+  write_file("data/state_machine.1", concat(["\n".repeat(46), rows]))
+}
+
+test "data that was saved by the build from before names still opens" {
+  scenarios.run(main, autostart: false, settings: ["--listen", "127.0.0.1:8090"], () => {
+    write_old_data()
+    start([])
+    expect send("ann", "TAKE simple")
+      == "OK 1 simple standard held received=2026-12-01 perfected=2026-12-04 pages=5 offices=0 subject=Maps"
   })
 }
 

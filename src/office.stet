@@ -3,7 +3,7 @@ must only panic explicitly
 
 import time { Date }
 import ./queue { Place, Queue }
-import ./request { ConnectionId, Intake, Number, Request, Track }
+import ./request { ConnectionId, Hold, Intake, Number, Request, Track }
 
 pub type Refusal =
   | missing    // There's no request with that number.
@@ -43,9 +43,9 @@ pub type Office {
 
   // A request's stage names its one holder, and `holds` is an index of those.
   claim every number, request in @requests {
-    if request.stage is :held(caseworker) { @holds.get(caseworker) == number }
+    if request.holder() is some(caseworker) { @holds.get(caseworker) == number }
   }
-  claim every caseworker, number in @holds { @requests.get(number)?.stage == :held(caseworker) }
+  claim every caseworker, number in @holds { @requests.get(number)?.holder() == caseworker }
 
   // Whatever is done, no request is lost or comes to any harm.
   claim every pub method except [restore] {
@@ -180,16 +180,16 @@ pub spec fn goes_before(a: Request, b: Request) -> Bool {
   (not a.is_expedited, a_date, a.number) < (not b.is_expedited, b_date, b.number)
 }
 
-pub fn Office.take_next(edit self, caseworker: ConnectionId, track: Track) -> Request {
+pub fn Office.take_next(edit self, hold: Hold, track: Track) -> Request {
   // A free caseworker always gets a request if the track has one.
   claim succeeds
-    == (not (old @holds).has(caseworker)
+    == (not (old @holds).has(hold.caseworker)
       and any _, request in old @requests { request.is_queued_in(track) })
   claim if fails { identical(self, old self) }
   claim if succeeds {
     (old @requests).get(result.number) is some(was)
       and was.is_queued_in(track)
-      and result == Request { ..was, stage: :held(caseworker) }
+      and result == Request { ..was, stage: :held(Box.of(hold)) }
       and changed_only(old self, self, result)
   }
 
@@ -200,13 +200,13 @@ pub fn Office.take_next(edit self, caseworker: ConnectionId, track: Track) -> Re
     }
   }
 
-  if @holds.has(caseworker) { fail Refusal.holding }
+  if @holds.has(hold.caseworker) { fail Refusal.holding }
   first = @queue(track).first() else fail Refusal.empty
-  @store(Request { ..@requests[first.number], stage: :held(caseworker) })
+  @store(Request { ..@requests[first.number], stage: :held(Box.of(hold)) })
 }
 
 pub fn Office.finish(edit self, caseworker: ConnectionId, number: Number) -> Request {
-  claim succeeds == ((old @requests).get(number)?.stage == :held(caseworker))
+  claim succeeds == ((old @requests).get(number)?.holder() == caseworker)
   claim if fails { identical(self, old self) }
   claim if succeeds {
     result == Request { ..(old @requests)[number], stage: :finished }
@@ -218,7 +218,7 @@ pub fn Office.finish(edit self, caseworker: ConnectionId, number: Number) -> Req
 
 // The request keeps all that decides its place, so it goes back to where it was.
 pub fn Office.hand_back(edit self, caseworker: ConnectionId, number: Number) -> Request {
-  claim succeeds == ((old @requests).get(number)?.stage == :held(caseworker))
+  claim succeeds == ((old @requests).get(number)?.holder() == caseworker)
   claim if fails { identical(self, old self) }
   claim if succeeds {
     result == Request { ..(old @requests)[number], stage: :queued }
@@ -230,7 +230,7 @@ pub fn Office.hand_back(edit self, caseworker: ConnectionId, number: Number) -> 
 
 fn Office.find_held(self, caseworker: ConnectionId, number: Number) -> Request {
   request = @find(number)
-  if request.stage != :held(caseworker) { fail Refusal.unheld }
+  if request.holder() != caseworker { fail Refusal.unheld }
   request
 }
 
@@ -272,7 +272,7 @@ pub fn Office.report(self, track: Track) -> Report {
 pub fn Office.restore(edit self, request: Request) {
   claim changed_only(old self, self, request)
 
-  if request.stage is :held(caseworker) and @holds.has(caseworker) {
+  if request.holder() is some(caseworker) and @holds.has(caseworker) {
     panic("in a snapshot, a caseworker holds one request at most")
   }
 
@@ -283,7 +283,7 @@ fn Office.find(self, number: Number) -> Request { @requests.get(number) else fai
 
 // Adds or replaces a request, and returns it. Every change goes through here.
 fn Office.store(edit self, request: Request) -> Request {
-  proved require if request.stage is :held(caseworker) {
+  proved require if request.holder() is some(caseworker) {
     (@holds.get(caseworker) else request.number) == request.number
   }
 
@@ -291,11 +291,11 @@ fn Office.store(edit self, request: Request) -> Request {
 
   if @requests.put(request.number, request) is some(was) {
     if place_of(was) is some(place) { @queue(was.track()).remove(place) }
-    if was.stage is :held(caseworker) { @holds.swap_remove(caseworker) }
+    if was.holder() is some(caseworker) { @holds.swap_remove(caseworker) }
   }
 
   if place_of(request) is some(place) { @queue(request.track()).add(place) }
-  if request.stage is :held(caseworker) { @holds[caseworker] = request.number }
+  if request.holder() is some(caseworker) { @holds[caseworker] = request.number }
   @last_number = max(@last_number, request.number)
   request
 }

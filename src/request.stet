@@ -1,6 +1,7 @@
 // One request for public records, and the track that it belongs to.
 must not panic
 
+import bytes { Bytes }
 import time { Date }
 import uuid { Uuid }
 
@@ -18,8 +19,18 @@ pub type Subject = Text where is_subject(it)
 
 // It's random, so it isn't used again, even after a restart.
 pub type ConnectionId = distinct Uuid
+pub ConnectionId is Bytes
 
-pub type Stage = incomplete | queued | held(ConnectionId) | finished
+// Who has a request, and the day that it was handed out. Older builds didn't save that day.
+pub data Hold { caseworker: ConnectionId, taken: Date? }
+
+pub Hold is Bytes {
+  version = 2
+  fn upgrade(take old: ConnectionId) -> Hold { Hold { caseworker: old, taken: none } }
+}
+
+// A Hold is boxed so that it takes no room in the many requests that aren't held.
+pub type Stage = incomplete | queued | held(Box<Hold>) | finished
 
 // What a clerk supplies to enter a request.
 pub data Intake { received: Date, perfected: Date?, pages: Count, offices: Count, subject: Subject }
@@ -48,4 +59,8 @@ pub fn Request.track(self) -> Track {
 
 pub spec fn Request.is_queued_in(self, track: Track) -> Bool {
   @stage is :queued and @track() == track
+}
+
+pub fn Request.holder(self) -> ConnectionId? {
+  if @stage is :held(hold) { hold.caseworker } else { none }
 }

@@ -9,7 +9,7 @@ import bytes { Bytes }
 import time { Date }
 import server/state_machine
 import ./office { Office, Refusal, Report, changed_only, goes_before, is_unharmed }
-import ./request { ConnectionId, Intake, Number, Request, Track }
+import ./request { ConnectionId, Hold, Intake, Number, Request, Track }
 
 pub type State { office: Office = Office(), commands_run: Int = 0 }
 
@@ -20,11 +20,11 @@ pub type Command =
   | enter(Intake)
   | perfect(Number, Date)
   | expedite(Number)
-  | take_next(ConnectionId, Track)
+  | take_next(Hold, Track)
   | finish(ConnectionId, Number)
   | hand_back(ConnectionId, Number)
 
-pub Command is Bytes
+pub Command is Bytes { is_saved = true }
 
 // When memory is short, no request is entered or joins a queue, and work on the others goes on.
 pub fn may_grow(command: Command) -> Bool { command is :enter(_) | :perfect(_, _) }
@@ -39,7 +39,7 @@ pub type Finding =
   | lengths(Lengths)
 
 pub type Row = commands_run(Int) | request(Request)
-pub Row is Bytes
+pub Row is Bytes { is_saved = true }
 
 pub State is state_machine.InRows {
   Row = Row
@@ -90,7 +90,7 @@ pub fn State.execute(edit self, command: Command) -> Request fails Refusal {
     :enter(intake) => @office.enter(intake)
     :perfect(number, date) => @office.perfect(number, date)
     :expedite(number) => @office.expedite(number)
-    :take_next(caseworker, track) => @office.take_next(caseworker, track)
+    :take_next(hold, track) => @office.take_next(hold, track)
     :finish(caseworker, number) => @office.finish(caseworker, number)
     :hand_back(caseworker, number) => @office.hand_back(caseworker, number)
   }
@@ -103,8 +103,7 @@ pub fn State.look_up(self, query: Query) -> Finding {
     :is_holding(caseworker) =>
       result is :is_holding(found) and found == holds_any(@office, caseworker)
     :holds => result is :holds(found) and every caseworker: ConnectionId, number: Number {
-      (found.get(caseworker) == number)
-        == (@office.requests.get(number)?.stage == :held(caseworker))
+      (found.get(caseworker) == number) == (@office.requests.get(number)?.holder() == caseworker)
     }
     :lengths => result is :lengths(found)
       and found.simple == count_queued(@office, :simple)
@@ -144,13 +143,13 @@ spec fn refusal_of(office: Office, command: Command) -> Refusal? {
       was = office.requests.get(number) else return :missing
       if was.stage is :finished { :finished } else { none }
     }
-    :take_next(caseworker, track) => {
-      if holds_any(office, caseworker) { return :holding }
+    :take_next(hold, track) => {
+      if holds_any(office, hold.caseworker) { return :holding }
       if any _, request in office.requests { request.is_queued_in(track) } { none } else { :empty }
     }
     :finish(caseworker, number) | :hand_back(caseworker, number) => {
       was = office.requests.get(number) else return :missing
-      if was.stage == :held(caseworker) { none } else { :unheld }
+      if was.holder() == caseworker { none } else { :unheld }
     }
   }
 }
@@ -172,8 +171,8 @@ spec fn is_outcome(office: Office, command: Command, now: Request) -> Bool {
       and date >= was.received
       and now == Request { ..was, perfected: date, stage: :queued }
     :expedite(number) => now == Request { ..was, is_expedited: true } and now.number == number
-    :take_next(caseworker, track) => was.is_queued_in(track)
-      and now == Request { ..was, stage: :held(caseworker) }
+    :take_next(hold, track) => was.is_queued_in(track)
+      and now == Request { ..was, stage: :held(Box.of(hold)) }
       and every number, other in office.requests {
         if number != now.number and other.is_queued_in(track) { goes_before(was, other) }
       }
@@ -191,7 +190,7 @@ spec fn entries_for(request: Request?) -> Int {
 }
 
 spec fn holds_any(office: Office, caseworker: ConnectionId) -> Bool {
-  any _, request in office.requests { request.stage == :held(caseworker) }
+  any _, request in office.requests { request.holder() == caseworker }
 }
 
 spec fn count_queued(office: Office, track: Track) -> Int {

@@ -1,4 +1,5 @@
 // Compares the State with the plain model.
+import codec
 import uuid { Uuid }
 import ./model { Day, Model, Step, Worker }
 
@@ -17,7 +18,8 @@ fn apply(edit state: State, step: Step) -> Int? {
     })
     :perfect(number, day) => :perfect(number, date(day))
     :expedite(number) => :expedite(number)
-    :take_next(worker, track) => :take_next(caseworker(worker), track)
+    :take_next(worker, track) =>
+      :take_next(Hold { caseworker: caseworker(worker), taken: date(3) }, track)
     :finish(worker, number) => :finish(caseworker(worker), number)
     :hand_back(worker, number) => :hand_back(caseworker(worker), number)
     :leave(worker) => :hand_back(caseworker(worker), try state.office.holds.get(caseworker(worker)))
@@ -56,4 +58,36 @@ test "the state agrees with a plain list of files" (steps: [Step; 60]) {
       expect report.oldest?.number == queue.sorted_by(file => file.perfected else 0).first()?.number
     }
   }
+}
+
+test "commands that were logged by the build from before names run as they did" {
+  connection = "621fd14a6eb1f854a8fb1f0aaefa243d65bd80"
+  enter = "c1f03c851e362f3e306c537749f519345105193751444d61707300"
+  take_next = "c29862{connection}c01996"
+  hand_back = "c2300f{connection}01"
+  finish = "c2842d{connection}01"
+
+  var state = State()
+  expect state.execute(read_old<Command>(enter)).stage is :queued
+  expect state.execute(read_old<Command>(take_next)).stage is :held(hold) and hold.taken is none
+  expect state.execute(read_old<Command>(hand_back)).stage is :queued
+  expect state.execute(read_old<Command>(take_next)).stage is :held(_)
+  expect state.execute(read_old<Command>(finish)).stage is :finished
+}
+
+test "a held request that was saved by that build keeps its holder, and has no date" {
+  row = read_old<Row>(
+    [
+      "c118378877121e362f3e766b306c537757dd49f5c10fa0621fc544a43043fe56e31f1870d3ff73209097",
+      "1934510501193751444d6170730000",
+    ].join("")
+  )
+  holder = ConnectionId(Uuid { high: 0xe356fe4330a444c5, low: 0x97902073ffd37018 })
+  expect row is :request(request)
+    and request.stage == :held(Box.of(Hold { caseworker: holder, taken: none }))
+}
+
+fn read_old<T: Bytes<bytes.Anywhere> + Owned>(hex: Str) -> T {
+  saved = codec.from_hex(hex) else panic("it's hex")
+  bytes.try_decode<T>(saved) else panic("old data reads back")
 }

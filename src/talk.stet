@@ -31,8 +31,8 @@ pub const options: listener.Options = listener.Options {
 pub fn handle_connection(edit connection: listener.Connection, time_zone: Zone) {
   // Nothing is taken while a sweep is owed, or by someone whose leaving wouldn't call for one.
   claim before engine.execute(command) {
-    if command is :take_next(caseworker, _) {
-      last Lobby.sweep_status() returned :done and Lobby.note_taker(caseworker) called
+    if command is :take_next(hold, _) {
+      last Lobby.sweep_status() returned :done and Lobby.note_taker(hold.caseworker) called
     }
   }
 
@@ -48,9 +48,9 @@ pub fn handle_connection(edit connection: listener.Connection, time_zone: Zone) 
   loop {
     connection.mark_idle()  // A shutdown doesn't wait for a connection that is between requests.
     line = connection.read_line(max_line_size)
-    today = time_zone.to_local(Clock.now()).date
+    today = engine.today(time_zone)
     reply = {
-      confirmation = respond(edit connection, visit.connection, line, today)
+      confirmation = respond(edit connection, visit.connection, line, today, time_zone)
       has_had_ok = true
       confirmation
     } catch e {
@@ -77,6 +77,7 @@ fn respond(
   caseworker: ConnectionId,
   line: [u8],
   today: Date,
+  time_zone: Zone,
 ) -> Text {
   // A line that can't be parsed is refused for that reason, and never reaches the requests.
   claim every protocol.parse failed fault { fails BadLine(reason) and reason == fault }
@@ -97,7 +98,7 @@ fn respond(
     :perfect(number, date) => confirm(engine.execute(:perfect(number, date)))
     :expedite(number) => confirm(engine.execute(:expedite(number)))
     :take_next(track, timeout) => {
-      request = wait_to_take(edit connection, caseworker, track, timeout)
+      request = wait_to_take(edit connection, caseworker, track, timeout, time_zone)
 
       // A caseworker may be silent for days while they work. TCP keepalive drops a dead peer.
       connection.idle_timeout = forever
@@ -126,16 +127,17 @@ fn wait_to_take(
   caseworker: ConnectionId,
   track: Track,
   timeout: Duration,
+  time_zone: Zone,
 ) -> Request {
   connection.flush()  // Otherwise `wait_in_queue` would wait for this before it joined.
 
-  attempt = try_from_doorway(caseworker, track) else waiters.wait_in_queue(
+  attempt = try_from_doorway(caseworker, track, time_zone) else waiters.wait_in_queue(
     edit connection,
     [lineup.key],
     timeout,
     waiters.WaitOptions {},
     query => Lobby.answer_waiter(track, query),
-    _ => try_to_take(caseworker, track),
+    _ => try_to_take(caseworker, track, time_zone),
   )
   match attempt {
     some(:taken(request)) => request
@@ -148,7 +150,7 @@ fn wait_to_take(
 
 // Returns none if the caseworker has to join the waiters. Nothing may wait between this and that,
 // or the next in the doorway could pass them.
-fn try_from_doorway(caseworker: ConnectionId, track: Track) -> Attempt? {
+fn try_from_doorway(caseworker: ConnectionId, track: Track, time_zone: Zone) -> Attempt? {
   ticket = lobby.take_ticket(caseworker, track)
 
   // Tell them now, and not after a wait that could only end in this refusal.
@@ -156,12 +158,12 @@ fn try_from_doorway(caseworker: ConnectionId, track: Track) -> Attempt? {
 
   ticket.wait_for_turn()
   lobby.wait_for_sweep()  // A queue isn't empty if an abandoned request is on its way back.
-  if Lobby.has_spare_request(track) { try_to_take(caseworker, track) } else { none }
+  if Lobby.has_spare_request(track) { try_to_take(caseworker, track, time_zone) } else { none }
 }
 
 // Returns none if another caseworker got there first, so that this one goes on waiting.
-fn try_to_take(caseworker: ConnectionId, track: Track) -> Attempt? {
-  request = engine.take_next(caseworker, track) catch e {
+fn try_to_take(caseworker: ConnectionId, track: Track, time_zone: Zone) -> Attempt? {
+  request = engine.take_next(caseworker, track, time_zone) catch e {
     return match e {
       Refusal(:empty) => none
       Refusal(refusal) => :refused(refusal)

@@ -23,7 +23,7 @@ pub fn through_rows(state: State) -> State {
     invariant every i in 1..at { restored.office.requests.has(requests[i - 1].number) }
 
     prove if row is :request(request) { not restored.office.requests.has(request.number) }
-    prove if row is :request(request) and request.stage is :held(caseworker) {
+    prove if row is :request(request) and request.holder() is some(caseworker) {
       not restored.office.holds.has(caseworker)
     }
 
