@@ -7,7 +7,7 @@ import zone { Zone }
 import server/config
 import server/state_machine
 import ./lobby { Lobby }
-import ./office { Refusal, Report }
+import ./office { Listing, Refusal, Report }
 import ./queue
 import ./request { ConnectionId, Hold, Number, Request, Track }
 import ./state { Command, Finding, Query, State, may_grow }
@@ -70,6 +70,11 @@ pub fn find_request(number: Number) -> Request {
 
 pub fn report(track: Track) -> Report {
   :report(found) = look_up(:report(track)) else panic(mismatch)
+  found
+}
+
+pub fn list_held(track: Track, after: Number) -> Listing {
+  :held(found) = look_up(:held(track, after)) else panic(mismatch)
   found
 }
 

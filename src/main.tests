@@ -128,6 +128,26 @@ test "a report counts a track's perfected requests, and finds the oldest behind 
   })
 }
 
+test "HELD lists a track's held requests in number order, each with the day that it was taken" {
+  with_server(() => {
+    for date in ["2027-02-03", "2027-02-02", "2027-02-01", "2027-02-04"] { enter(date) }
+    expect ask("boss", "HELD simple") == "OK count=0"
+    for holder in ["ann", "bo"] { expect ask(holder, "TAKE simple").ends_with(" held") }
+    move_clock(24h)
+    expect ask("cy", "TAKE simple") == "OK 1 simple standard held"
+    expect ask("clerk", "EXPEDITE 3") == "OK 3 simple expedited held"
+
+    expect ask("boss", "HELD simple") == "OK count=3 1:-:2027-03-02 2:-:2027-03-01 3:-:2027-03-01"
+    expect ask("boss", "HELD simple 2") == "OK count=3 3:-:2027-03-01"
+    expect ask("boss", "HELD simple 99") == "OK count=3"
+    expect ask("boss", "HELD complex") == "OK count=0"
+
+    expect ask("ann", "FINISH 3") == "OK 3 simple expedited finished"
+    expect ask("bo", "RETURN 2") == "OK 2 simple standard queued"
+    expect ask("boss", "HELD simple") == "OK count=1 1:-:2027-03-02"
+  })
+}
+
 test "caseworkers take their own track's requests in order" {
   with_server(() => {
     for date in ["2027-02-02", "2027-02-01", "2027-02-01", "2027-02-09"] { enter(date) }
@@ -520,6 +540,7 @@ test "data that was saved by the build from before names still opens" {
   scenarios.run(main, autostart: false, settings: ["--listen", "127.0.0.1:8090"], () => {
     write_old_data()
     start([])
+    expect send("boss", "HELD simple") == "OK count=0"
     expect send("ann", "TAKE simple")
       == "OK 1 simple standard held received=2026-12-01 perfected=2026-12-04 pages=5 offices=0 subject=Maps"
   })

@@ -37,6 +37,10 @@ pub fn Model.queue(self, track: Track) -> List<File> {
     .sorted_by(file => (not file.is_expedited, file.perfected else 0, file.number))
 }
 
+pub fn Model.held(self, track: Track) -> List<File> {
+  @files.filter(file => file.track == track and file.holder is not none)
+}
+
 // Returns the number of the request that the step changed, or none if it's refused.
 pub fn Model.apply(edit self, step: Step) -> Int? {
   match step {

@@ -4,6 +4,7 @@ must only panic explicitly
 import time { Date }
 import ./queue { Place, Queue }
 import ./request { ConnectionId, Hold, Intake, Number, Request, Track }
+import ./roster { Roster }
 
 pub type Refusal =
   | missing    // There's no request with that number.
@@ -16,12 +17,17 @@ pub type Refusal =
 
 pub data Report { length: Size, oldest: Place? }
 
+// How many requests are held in a track, and some of them.
+pub data Listing { count: Size, page: List<(Number, Hold)> }
+
 pub type Office {
   pub readonly requests: Map<Number, Request> = Map(),
   pub readonly holds: Map<ConnectionId, Number> = Map(),
   last_number: Number = 0,
   simple: Queue = Queue(),
   complex: Queue = Queue(),
+  held_simple: Roster = Roster(),
+  held_complex: Roster = Roster(),
 }
   claim every number, request in @requests { request.number == number and number <= @last_number }
   claim @last_number == 0 or @requests.has(@last_number)  // So a snapshot needn't save it.
@@ -46,6 +52,19 @@ pub type Office {
     if request.holder() is some(caseworker) { @holds.get(caseworker) == number }
   }
   claim every caseworker, number in @holds { @requests.get(number)?.holder() == caseworker }
+
+  // Each track's roster has just the requests that are held there.
+  claim every number, request in @requests {
+    if request.stage is :held(_) { @roster(request.track()).has(number) }
+  }
+  claim every track: Track, number: Number {
+    if @roster(track).has(number) {
+      @requests.get(number) is some(request) and request.is_held_in(track)
+    }
+  }
+  claim every track: Track {
+    @roster(track).count() == @requests.values().count(request => request.is_held_in(track))
+  }
 
   // Whatever is done, no request is lost or comes to any harm.
   claim every pub method except [restore] {
@@ -266,6 +285,36 @@ pub fn Office.report(self, track: Track) -> Report {
   Report { length: @length(track), oldest: @queue(track).oldest() }
 }
 
+pub fn Office.list_held(self, track: Track, after: Number) -> Listing {
+  claim result.count == @requests.values().count(request => request.is_held_in(track))
+
+  // Each that it lists is held in that track, by that caseworker and since that day.
+  claim every (number, hold) in result.page {
+    @requests.get(number) is some(request)
+      and request.track() == track
+      and request.stage == :held(Box.of(hold))
+      and number > after
+  }
+
+  // They're in order, and it leaves out only those that come after a full page.
+  claim result.page.size <= 50
+    and every i in 1..result.page.size { result.page[i - 1].0 < result.page[i].0 }
+  claim every number, request in @requests {
+    if request.is_held_in(track) and number > after {
+      (any entry in result.page { entry.0 == number })
+        or (result.page.size == 50 and number > result.page[49].0)
+    }
+  }
+
+  page = @roster(track).page(after).map(number => (number, @hold_on(number)))
+  Listing { count: @roster(track).count(), page }
+}
+
+fn Office.hold_on(self, number: Number) -> Hold {
+  :held(hold) = @requests.get(number)?.stage else panic("a roster has only held requests")
+  hold.value
+}
+
 // ## Storing requests
 
 // Puts back a request from a snapshot.
@@ -291,11 +340,18 @@ fn Office.store(edit self, request: Request) -> Request {
 
   if @requests.put(request.number, request) is some(was) {
     if place_of(was) is some(place) { @queue(was.track()).remove(place) }
-    if was.holder() is some(caseworker) { @holds.swap_remove(caseworker) }
+    if was.holder() is some(caseworker) {
+      @holds.swap_remove(caseworker)
+      @roster(was.track()).remove(was.number)
+    }
   }
 
   if place_of(request) is some(place) { @queue(request.track()).add(place) }
-  if request.holder() is some(caseworker) { @holds[caseworker] = request.number }
+  if request.holder() is some(caseworker) {
+    @holds[caseworker] = request.number
+    @roster(request.track()).add(request.number)
+  }
+
   @last_number = max(@last_number, request.number)
   request
 }
@@ -304,6 +360,13 @@ fn Office.queue(self, track: Track) -> edit Queue {
   match track {
     :simple => @simple
     :complex => @complex
+  }
+}
+
+fn Office.roster(self, track: Track) -> edit Roster {
+  match track {
+    :simple => @held_simple
+    :complex => @held_complex
   }
 }
 

@@ -2,7 +2,7 @@
 must only panic explicitly
 
 import time { Date }
-import ./office { Report }
+import ./office { Listing, Report }
 import ./request { Count, Intake, Number, Request, Stage, Subject, Track }
 
 const earliest_date = Date { year: 1900, month: 1, day: 1 }
@@ -16,6 +16,7 @@ pub type Message =
   | hand_back(Number)
   | show(Number)
   | report(Track)
+  | held(Track, after: Number)
 
 pub type BadLine =
   | unknown  // It isn't a command.
@@ -44,6 +45,11 @@ pub fn parse(line: [u8], today: Date) -> Message fails BadLine {
     "RETURN" => :hand_back(parse_number(only(arguments)))
     "SHOW" => :show(parse_number(only(arguments)))
     "REPORT" => :report(parse_track(only(arguments)))
+    "HELD" => match arguments {
+      [track] => :held(parse_track(track), 0)
+      [track, after] => :held(parse_track(track), parse_number(after))
+      else => fail BadLine.syntax
+    }
     else => fail BadLine.unknown
   }
 }
@@ -87,14 +93,15 @@ fn parse_number(word: [u8]) -> Number { Number.of(parse_count(word)) else fail B
 
 // The subject comes last, since it may have spaces.
 pub fn describe(request: Request) -> Text {
-  perfected: Text = if request.perfected is some(date) { "{date}" } else { "-" }
   priority = if request.is_expedited { "expedited" } else { "standard" }
   [
     "{request.number} {request.track().name} {priority} {stage_name(request.stage)}",
-    "received={request.received} perfected={perfected}",
+    "received={request.received} perfected={date_or_dash(request.perfected)}",
     "pages={request.pages} offices={request.offices} subject={request.subject}",
   ].join(" ")
 }
+
+fn date_or_dash(date: Date?) -> Text { date.map(known => "{known}") else "-" }
 
 table stage_name(stage: Stage) -> Str {
   :incomplete => "incomplete"
@@ -107,4 +114,10 @@ pub fn describe_report(report: Report, today: Date) -> Text {
   oldest = report.oldest else return "length={report.length} oldest=- age_days=-"
   age = time.days_between(oldest.perfected, today)
   "length={report.length} oldest={oldest.number} age_days={age}"
+}
+
+pub fn describe_listing(listing: Listing) -> Text {
+  var text = "count={listing.count}"
+  for (number, hold) in listing.page { text.add(" {number}:-:{date_or_dash(hold.taken)}") }
+  text
 }

@@ -1,3 +1,5 @@
+import uuid { Uuid }
+
 const today = Date { year: 2027, month: 3, day: 1 }
 
 test "a malformed argument is a syntax error" {
@@ -9,6 +11,10 @@ test "a malformed argument is a syntax error" {
     "TAKE simple -1",
     "TAKE simple 1 2",
     "REPORT urgent",
+    "HELD",
+    "HELD urgent",
+    "HELD simple -1",
+    "HELD simple 1 2",
     "EXPEDITE x",
     "PERFECT 1",
     "PERFECT 1 -",
@@ -64,3 +70,8 @@ test "the words of a subject are joined by single spaces" {
 }
 
 expect parse(each("", "show 1", "GET / HTTP/1.1"), today) fails :unknown
+
+test "a hold that an older build saved is listed with no date" {
+  hold = request.Hold { caseworker: request.ConnectionId(Uuid { high: 0, low: 1 }), taken: none }
+  expect describe_listing(Listing { count: 1, page: [(7, hold)] }) == "count=1 7:-:-"
+}

@@ -61,6 +61,10 @@ pub spec fn Request.is_queued_in(self, track: Track) -> Bool {
   @stage is :queued and @track() == track
 }
 
+pub spec fn Request.is_held_in(self, track: Track) -> Bool {
+  @stage is :held(_) and @track() == track
+}
+
 pub fn Request.holder(self) -> ConnectionId? {
   if @stage is :held(hold) { hold.caseworker } else { none }
 }

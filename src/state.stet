@@ -8,7 +8,7 @@ part proofs/snapshot
 import bytes { Bytes }
 import time { Date }
 import server/state_machine
-import ./office { Office, Refusal, Report, changed_only, goes_before, is_unharmed }
+import ./office { Listing, Office, Refusal, Report, changed_only, goes_before, is_unharmed }
 import ./request { ConnectionId, Hold, Intake, Number, Request, Track }
 
 pub type State { office: Office = Office(), commands_run: Int = 0 }
@@ -29,11 +29,18 @@ pub Command is Bytes { is_saved = true }
 // When memory is short, no request is entered or joins a queue, and work on the others goes on.
 pub fn may_grow(command: Command) -> Bool { command is :enter(_) | :perfect(_, _) }
 
-pub type Query = request(Number) | report(Track) | is_holding(ConnectionId) | holds | lengths
+pub type Query =
+  | request(Number)
+  | report(Track)
+  | held(Track, after: Number)
+  | is_holding(ConnectionId)
+  | holds
+  | lengths
 
 pub type Finding =
   | request(Request?)
   | report(Report)
+  | held(Listing)
   | is_holding(Bool)
   | holds(Map<ConnectionId, Number>)
   | lengths(Lengths)
@@ -100,6 +107,7 @@ pub fn State.look_up(self, query: Query) -> Finding {
   claim match query {
     :request(number) => result is :request(found) and found == @office.requests.get(number)
     :report(track) => result is :report(found) and found == @office.report(track)
+    :held(track, after) => result is :held(found) and found == @office.list_held(track, after)
     :is_holding(caseworker) =>
       result is :is_holding(found) and found == holds_any(@office, caseworker)
     :holds => result is :holds(found) and every caseworker: ConnectionId, number: Number {
@@ -114,6 +122,7 @@ pub fn State.look_up(self, query: Query) -> Finding {
   match query {
     :request(number) => :request(@office.requests.get(number))
     :report(track) => :report(@office.report(track))
+    :held(track, after) => :held(@office.list_held(track, after))
     :is_holding(caseworker) => :is_holding(@office.holds.has(caseworker))
     :holds => :holds(@office.holds)
     :lengths => :lengths(Lengths {

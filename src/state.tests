@@ -56,6 +56,10 @@ test "the state agrees with a plain list of files" (steps: [Step; 60]) {
       expect report.oldest?.perfected
         == queue.filter_map(file => file.perfected).min().map(day => date(day))
       expect report.oldest?.number == queue.sorted_by(file => file.perfected else 0).first()?.number
+
+      listing = state.office.list_held(track, 0)
+      expect listing.count == model.held(track).size
+      expect listing.page.map(entry => Int(entry.0)) == model.held(track).map(file => file.number)
     }
   }
 }

@@ -108,6 +108,7 @@ fn respond(
     :hand_back(number) => end_hold(edit connection, :hand_back(caseworker, number))
     :show(number) => confirm(engine.find_request(number))
     :report(track) => "OK {protocol.describe_report(engine.report(track), today)}"
+    :held(track, after) => "OK {protocol.describe_listing(engine.list_held(track, after))}"
   }
 }
 
