@@ -9,7 +9,7 @@ import server/state_machine
 import ./lobby { Lobby }
 import ./office { Listing, Refusal, Report }
 import ./queue
-import ./request { ConnectionId, Hold, Number, Request, Track }
+import ./request { Caseworker, ConnectionId, Hold, Name, Number, Request, Sender, Track }
 import ./state { Command, Finding, Query, State, may_grow }
 
 const mismatch = "a reply matches its call"
@@ -52,12 +52,12 @@ fn has_room_to_grow() -> Bool {
 }
 
 // An abandoned request may belong ahead of all that are queued, so it has to go back first.
-pub fn take_next(caseworker: ConnectionId, track: Track, time_zone: Zone) -> Request {
+pub fn take_next(caseworker: Caseworker, track: Track, time_zone: Zone) -> Request {
   // It looks again for each try, since a holder may have left while this caseworker waited.
   claim before execute(_) { last Lobby.sweep_status() returned :done }
 
   lobby.wait_for_sweep()
-  Lobby.note_taker(caseworker)
+  if caseworker is :unnamed(connection) { Lobby.note_taker(connection) }
   execute(:take_next(Hold { caseworker, taken: today(time_zone) }, track))
 }
 
@@ -78,8 +78,13 @@ pub fn list_held(track: Track, after: Number) -> Listing {
   found
 }
 
-pub fn is_holding(caseworker: ConnectionId) -> Bool {
-  :is_holding(found) = look_up(:is_holding(caseworker)) else panic(mismatch)
+pub fn has_room(caseworker: Caseworker) -> Bool {
+  :has_room(found) = look_up(:has_room(caseworker)) else panic(mismatch)
+  found
+}
+
+pub fn caseload(name: Name) -> List<Number> {
+  :caseload(found) = look_up(:caseload(name)) else panic(mismatch)
   found
 }
 
@@ -101,9 +106,9 @@ fn call_all(calls: [Call]) -> List<Reply> {
 
 // ## Abandoned requests
 
-// Returns each request whose holder isn't connected. That one rule covers a disconnect, a restart,
-// and a request that was taken just as its connection ended. What can't be saved now is still
-// held, so the next sweep finds it again. Only one sweep may run at a time.
+// Returns each request whose holder has no name and isn't connected. That one rule covers a
+// disconnect, a restart, and a request that was taken just as its connection ended. What can't be
+// saved now is still held, so the next sweep finds it again. Only one sweep may run at a time.
 pub fn sweep() {
   claim before return_abandoned() { Lobby.begin_sweep called }
   claim Lobby.begin_sweep.calls.size == 1
@@ -125,45 +130,51 @@ pub fn keep_sweeping() {
 
 // Returns whether all of that was saved.
 fn return_abandoned() -> Bool {
-  // It takes nothing from a caseworker who's still there.
+  // It takes nothing from a caseworker who has a name, or who's still there.
   claim before call_all(calls) {
     every call in calls {
       if call is :execute(command) {
-        command is :hand_back(caseworker, _) and Lobby.is_present(caseworker) returned false
+        command is :hand_back(sender, _)
+          and sender.name is none
+          and Lobby.is_present(sender.connection) returned false
       }
     }
   }
 
-  // It reports success only once it has handed back the request of every holder who isn't.
+  // It reports success only once it has handed back the request of every unnamed holder who isn't.
   claim if result {
-    last all_holds() returned holds and every caseworker, number in holds {
-      Lobby.is_present(caseworker) returned true or any call_all(calls) returned replies {
-        calls.has(:execute(:hand_back(caseworker, number)))
+    last unnamed_holds() returned holds and every connection, number in holds {
+      Lobby.is_present(connection) returned true or any call_all(calls) returned replies {
+        calls.has(:execute(:hand_back(Sender { connection }, number)))
           and every reply in replies { reply is not :failed(_) }
       }
     }
   }
 
-  holds = all_holds() catch _ { return false }
+  holds = unnamed_holds() catch _ { return false }
   var calls = List<Call>()
-  for caseworker, number in holds {
+  for connection, number in holds {
     invariant every holder, held in holds {
       _rest.has(holder)
         or Lobby.is_present(holder) returned true
-        or calls.has(:execute(:hand_back(holder, held)))
+        or calls.has(:execute(:hand_back(Sender { connection: holder }, held)))
     }
 
     invariant every call in calls {
-      call is :execute(:hand_back(holder, _)) and Lobby.is_present(holder) returned false
+      call is :execute(:hand_back(sender, _))
+        and sender.name is none
+        and Lobby.is_present(sender.connection) returned false
     }
 
-    if not Lobby.is_present(caseworker) { calls.push(:execute(:hand_back(caseworker, number))) }
+    if not Lobby.is_present(connection) {
+      calls.push(:execute(:hand_back(Sender { connection }, number)))
+    }
   }
 
   calls.is_empty() or call_all(calls).all(reply => reply is not :failed(_))
 }
 
-fn all_holds() -> Map<ConnectionId, Number> {
-  :holds(found) = look_up(:holds) else panic(mismatch)
+fn unnamed_holds() -> Map<ConnectionId, Number> {
+  :unnamed_holds(found) = look_up(:unnamed_holds) else panic(mismatch)
   found
 }

@@ -36,8 +36,9 @@ pub type SweepStatus = due | running | failed | done
 pub type Room {
   present: Set<ConnectionId> = Set(),
 
-  // Those present who have ever tried to take a request, and so may hold one. Nobody joins them
-  // while a sweep is owed, so no stream of departures can keep caseworkers waiting for good.
+  // Those present who have ever tried to take a request without a name, and so may abandon one.
+  // Nobody joins them while a sweep is owed, so no stream of departures can keep caseworkers
+  // waiting for good.
   takers: Set<ConnectionId> = Set(),
   sweep: SweepStatus = :due,  // All of the last run's holders have gone.
   lineups: Lineups = Lineups(),

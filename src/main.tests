@@ -43,6 +43,10 @@ fn enter(perfected: Str) {
   expect ask("clerk", "ENTER 2027-01-01 {perfected} 1 0 Maps").ends_with(" simple standard queued")
 }
 
+fn sign_in(connection: Str, name: Str) {
+  expect send(connection, "NAME {name}").starts_with("OK name={name} holds=")
+}
+
 test "a clerk enters a request, and anyone can look it up" {
   with_server(() => {
     details = "received=2027-02-01 perfected=2027-02-03 pages=40 offices=1 subject=Café permits"
@@ -540,9 +544,11 @@ test "data that was saved by the build from before names still opens" {
   scenarios.run(main, autostart: false, settings: ["--listen", "127.0.0.1:8090"], () => {
     write_old_data()
     start([])
+    move_clock(24h * -53)  // It's now 2027-01-07.
     expect send("boss", "HELD simple") == "OK count=0"
+    sign_in("ann", "ann")
     expect send("ann", "TAKE simple")
-      == "OK 1 simple standard held received=2026-12-01 perfected=2026-12-04 pages=5 offices=0 subject=Maps"
+      == "OK 1 simple standard held received=2026-12-01 perfected=2026-12-04 pages=5 offices=0 holder=ann taken=2027-01-07 subject=Maps"
   })
 }
 
@@ -668,6 +674,142 @@ test "whatever fails while a snapshot is saved or loaded, the office is as it wa
 // After `ERR unconfirmed`, or no reply, a change may or may not have been made.
 fn expect_matches(reply: Str, was_made: Bool) {
   if reply is not "" | "ERR unconfirmed" { expect was_made == reply.starts_with("OK ") }
+}
+
+// ## Names
+
+// Enters that many simple requests, which the connection then takes.
+fn enter_and_take(connection: Str, count: Int) {
+  for _ in 0..count {
+    enter("2027-02-01")
+    expect ask(connection, "TAKE simple").ends_with(" held")
+  }
+}
+
+test "a refused NAME changes nothing, and an accepted one counts as an OK" {
+  with_server(() => {
+    enter_and_take("ann", 1)
+    expect send("ann", "NAME ann") == "ERR holding"
+    expect send("ann", "FINISH 1").contains(" offices=0 subject=")
+    expect send("ann", "NAME bo") == "OK name=bo holds=-"
+    expect send("ann", "NAME ann") == "ERR named"
+    expect send("ann", "NAME bo") == "OK name=bo holds=-"
+    expect send("cy", "NAME cy\nname cy\nNAME cy").lines()
+      == ["OK name=cy holds=-", "ERR unknown", "OK name=cy holds=-"]
+  })
+}
+
+test "a named caseworker's requests stay theirs however their connection or the server ends" {
+  with_server(() => {
+    sign_in("ann", "ann")
+    enter_and_take("ann", 2)
+    held = send("ann", "SHOW 1")
+    match each(0..5) {
+      0 => close("ann")
+      1 => { expect ask("ann", too_long()) == "ERR long" }
+      2 => { _ = write_bytes("ann", "FINISH 1", 1s) }
+      3 => start([])
+      else => {
+        power_loss()
+        start([])
+      }
+    }
+
+    wait(2h)
+    expect ask("bo", "TAKE simple 0") == "ERR empty"
+    expect ask("bo", "FINISH 1") == "ERR unheld"
+    expect send("bo", "SHOW 1") == held
+    expect send("laptop", "NAME ann") == "OK name=ann holds=1,2"
+    expect ask("laptop", "FINISH 1") == "OK 1 simple standard finished"
+    expect send("laptop", "RETURN 2").ends_with(" offices=0 subject=Maps")
+    expect send("laptop", "NAME ann") == "OK name=ann holds=-"
+  })
+}
+
+test "a request is taken on the day that it's handed out, even if the wait began earlier" {
+  with_server(() => {
+    sign_in("ann", "ann")
+    post("ann", "TAKE simple")
+    move_clock(48h)
+    enter("2027-02-01")
+    expect write_bytes("ann", "", 1s).bytes().ends_with(" taken=2027-03-03 subject=Maps\n")
+
+    move_clock(24h)
+    expect send("clerk", "EXPEDITE 1").ends_with(" holder=ann taken=2027-03-03 subject=Maps")
+    expect ask("ann", "RETURN 1") == "OK 1 simple expedited queued"
+    expect send("ann", "TAKE simple").ends_with(" holder=ann taken=2027-03-04 subject=Maps")
+  })
+}
+
+test "a waiter whose caseworker has reached ten is refused at its turn, and the next is served" {
+  with_server(() => {
+    for (connection, name) in [("ann", "ann"), ("laptop", "ann"), ("bo", "bo")] {
+      sign_in(connection, name)
+    }
+
+    enter_and_take("ann", 9)
+    for waiter in ["ann", "laptop", "bo"] { post(waiter, "TAKE simple") }
+
+    // The two requests come one after the other, or together.
+    _ = write_bytes("other clerk", "ENTER 2027-01-01 2027-02-01 1 0 Maps\n", each(1s, 0s))
+    enter("2027-02-01")
+
+    expect ["ann", "laptop", "bo"].map(waiter => receive(waiter))
+      == ["OK 10 simple standard held", "ERR holding", "OK 11 simple standard held"]
+    expect ask("ann", "TAKE complex") == "ERR holding"
+    expect ask("laptop", "FINISH 10") == "OK 10 simple standard finished"
+    expect ask("laptop", "TAKE complex 0") == "ERR empty"
+  })
+}
+
+test "a waiter keeps its place if its caseworker has room again by its turn" {
+  with_server(() => {
+    for connection in ["ann", "laptop"] { sign_in(connection, "ann") }
+    enter_and_take("ann", 9)
+    for waiter in ["laptop", "bo"] { post(waiter, "TAKE complex") }
+    enter_and_take("ann", 1)
+    expect receive("laptop") == ""
+
+    expect ask("ann", "FINISH 1") == "OK 1 simple standard finished"
+    expect ask("clerk", "ENTER 2027-01-01 2027-01-01 500 0 Emails").starts_with("OK 11 ")
+    expect (receive("laptop"), receive("bo")) == ("OK 11 complex standard held", "")
+  })
+}
+
+test "a named caseworker's wait ends with its connection" {
+  with_server(() => {
+    sign_in("ann", "ann")
+    for waiter in ["ann", "bo"] { post(waiter, "TAKE simple") }
+    close("ann")
+    enter("2027-02-01")
+    expect receive("bo") == "OK 1 simple standard held"
+  })
+}
+
+test "connections with one name that ask at once get no more than ten between them" {
+  with_server(() => {
+    for i in 0..4 { sign_in("ann-{i}", "ann") }
+    enter_and_take("ann-0", 8)
+    for _ in 0..4 { enter("2027-02-01") }
+    replies = simulate(only: [], () => tasks.map_index(4, i => ask("ann-{i}", "TAKE simple")))
+    expect replies.sorted()
+      == ["ERR holding", "ERR holding", "OK 10 simple standard held", "OK 9 simple standard held"]
+  })
+}
+
+test "HELD lists 50 requests at a time" {
+  with_server(() => {
+    for i in 0..6 {
+      sign_in("w{i}", "w{i}")
+      enter_and_take("w{i}", 10)
+      close("w{i}")
+    }
+
+    entries = List.filled_by(60, i => "{i + 1}:w{i / 10}:2027-03-01")
+    expect send("boss", "HELD simple") == "OK count=60 {entries[..50].join(" ")}"
+    expect send("boss", "HELD simple 50") == "OK count=60 {entries[50..].join(" ")}"
+    expect send("boss", "HELD complex") == "OK count=0"
+  })
 }
 
 // ## The order of the line

@@ -2,8 +2,9 @@
 must only panic explicitly
 
 import time { Date }
+import ./caseloads { Caseloads }
 import ./queue { Place, Queue }
-import ./request { ConnectionId, Hold, Intake, Number, Request, Track }
+import ./request { Caseworker, Hold, Intake, Number, Request, Track }
 import ./roster { Roster }
 
 pub type Refusal =
@@ -12,7 +13,8 @@ pub type Refusal =
   | perfected  // The request has been perfected already.
   | finished   // The request has been finished.
   | empty      // The track's queue is empty.
-  | holding    // The caseworker already holds a request.
+  | holding    // The caseworker already holds as many requests as they may.
+  | named      // The connection has already given another name.
   | unheld     // The caseworker doesn't hold that request.
 
 pub data Report { length: Size, oldest: Place? }
@@ -22,7 +24,7 @@ pub data Listing { count: Size, page: List<(Number, Hold)> }
 
 pub type Office {
   pub readonly requests: Map<Number, Request> = Map(),
-  pub readonly holds: Map<ConnectionId, Number> = Map(),
+  pub readonly caseloads: Caseloads = Caseloads(),
   last_number: Number = 0,
   simple: Queue = Queue(),
   complex: Queue = Queue(),
@@ -47,11 +49,21 @@ pub type Office {
     @queue(track).length() == @requests.values().count(request => request.is_queued_in(track))
   }
 
-  // A request's stage names its one holder, and `holds` is an index of those.
+  // A request's stage names its one holder, and `caseloads` is an index of those.
   claim every number, request in @requests {
-    if request.holder() is some(caseworker) { @holds.get(caseworker) == number }
+    if request.holder() is some(caseworker) { @caseloads.has(caseworker, number) }
   }
-  claim every caseworker, number in @holds { @requests.get(number)?.holder() == caseworker }
+  claim every caseworker: Caseworker, number: Number {
+    if @caseloads.has(caseworker, number) { @requests.get(number)?.holder() == caseworker }
+  }
+  claim every caseworker: Caseworker {
+    @caseloads.count(caseworker) == count_held_by(@requests, caseworker)
+  }
+
+  // Nobody holds more than ten requests, or more than one without a name.
+  claim every caseworker: Caseworker {
+    count_held_by(@requests, caseworker) <= most_for(caseworker)
+  }
 
   // Each track's roster has just the requests that are held there.
   claim every number, request in @requests {
@@ -87,12 +99,25 @@ pub spec fn is_unharmed(was: Request, now: Request) -> Bool {
     }
 }
 
+pub spec fn count_held_by(requests: Map<Number, Request>, caseworker: Caseworker) -> Int {
+  requests.values().count(request => request.holder() == caseworker)
+}
+
+pub spec fn most_for(caseworker: Caseworker) -> Int {
+  if caseworker is :unnamed(_) { 1 } else { 10 }
+}
+
 pub fn Office.new() -> Office { Office {} }
 
 // Whether two offices agree in all that they hold. The order of a Map's entries doesn't count.
 pub spec fn Office.is_same_as(self, other: Office) -> Bool {
   @requests == other.requests
-    and @holds == other.holds
+    and (every caseworker: Caseworker, number: Number {
+      @caseloads.has(caseworker, number) == other.caseloads.has(caseworker, number)
+    })
+    and (every track: Track, number: Number {
+      @roster(track).has(number) == other.roster(track).has(number)
+    })
     and @last_number == other.last_number
     and every track: Track, place: Place {
       @queue(track).has(place) == other.queue(track).has(place)
@@ -103,9 +128,6 @@ pub proof fn requests_decide_all(a: Office, b: Office) {
   require a.requests == b.requests
   claim a.is_same_as(b)
 
-  prove every caseworker, number in a.holds { b.holds.get(caseworker) == number }
-  prove every caseworker, number in b.holds { a.holds.get(caseworker) == number }
-  prove a.holds == b.holds
   prove a.last_number == b.last_number
   prove every track: Track, place: Place {
     a.queue(track).has(place) == b.queue(track).has(place)
@@ -199,10 +221,16 @@ pub spec fn goes_before(a: Request, b: Request) -> Bool {
   (not a.is_expedited, a_date, a.number) < (not b.is_expedited, b_date, b.number)
 }
 
+pub fn Office.has_room(self, caseworker: Caseworker) -> Bool {
+  claim result == (count_held_by(@requests, caseworker) < most_for(caseworker))
+
+  @caseloads.count(caseworker) < caseworker.limit()
+}
+
 pub fn Office.take_next(edit self, hold: Hold, track: Track) -> Request {
-  // A free caseworker always gets a request if the track has one.
+  // A caseworker with room always gets a request if the track has one.
   claim succeeds
-    == (not (old @holds).has(hold.caseworker)
+    == (count_held_by(old @requests, hold.caseworker) < most_for(hold.caseworker)
       and any _, request in old @requests { request.is_queued_in(track) })
   claim if fails { identical(self, old self) }
   claim if succeeds {
@@ -219,12 +247,12 @@ pub fn Office.take_next(edit self, hold: Hold, track: Track) -> Request {
     }
   }
 
-  if @holds.has(hold.caseworker) { fail Refusal.holding }
+  if not @has_room(hold.caseworker) { fail Refusal.holding }
   first = @queue(track).first() else fail Refusal.empty
   @store(Request { ..@requests[first.number], stage: :held(Box.of(hold)) })
 }
 
-pub fn Office.finish(edit self, caseworker: ConnectionId, number: Number) -> Request {
+pub fn Office.finish(edit self, caseworker: Caseworker, number: Number) -> Request {
   claim succeeds == ((old @requests).get(number)?.holder() == caseworker)
   claim if fails { identical(self, old self) }
   claim if succeeds {
@@ -236,7 +264,7 @@ pub fn Office.finish(edit self, caseworker: ConnectionId, number: Number) -> Req
 }
 
 // The request keeps all that decides its place, so it goes back to where it was.
-pub fn Office.hand_back(edit self, caseworker: ConnectionId, number: Number) -> Request {
+pub fn Office.hand_back(edit self, caseworker: Caseworker, number: Number) -> Request {
   claim succeeds == ((old @requests).get(number)?.holder() == caseworker)
   claim if fails { identical(self, old self) }
   claim if succeeds {
@@ -247,7 +275,7 @@ pub fn Office.hand_back(edit self, caseworker: ConnectionId, number: Number) -> 
   @store(Request { ..@find_held(caseworker, number), stage: :queued })
 }
 
-fn Office.find_held(self, caseworker: ConnectionId, number: Number) -> Request {
+fn Office.find_held(self, caseworker: Caseworker, number: Number) -> Request {
   request = @find(number)
   if request.holder() != caseworker { fail Refusal.unheld }
   request
@@ -321,8 +349,8 @@ fn Office.hold_on(self, number: Number) -> Hold {
 pub fn Office.restore(edit self, request: Request) {
   claim changed_only(old self, self, request)
 
-  if request.holder() is some(caseworker) and @holds.has(caseworker) {
-    panic("in a snapshot, a caseworker holds one request at most")
+  if request.holder() is some(caseworker) and not @has_room(caseworker) {
+    panic("in a snapshot, no caseworker holds more than they may")
   }
 
   _ = @store(request)
@@ -333,7 +361,7 @@ fn Office.find(self, number: Number) -> Request { @requests.get(number) else fai
 // Adds or replaces a request, and returns it. Every change goes through here.
 fn Office.store(edit self, request: Request) -> Request {
   proved require if request.holder() is some(caseworker) {
-    (@holds.get(caseworker) else request.number) == request.number
+    @has_room(caseworker) or @requests.get(request.number)?.holder() == caseworker
   }
 
   claim result == request and changed_only(old self, self, request)
@@ -341,14 +369,14 @@ fn Office.store(edit self, request: Request) -> Request {
   if @requests.put(request.number, request) is some(was) {
     if place_of(was) is some(place) { @queue(was.track()).remove(place) }
     if was.holder() is some(caseworker) {
-      @holds.swap_remove(caseworker)
+      @caseloads.remove(caseworker, was.number)
       @roster(was.track()).remove(was.number)
     }
   }
 
   if place_of(request) is some(place) { @queue(request.track()).add(place) }
   if request.holder() is some(caseworker) {
-    @holds[caseworker] = request.number
+    @caseloads.add(caseworker, request.number)
     @roster(request.track()).add(request.number)
   }
 

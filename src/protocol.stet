@@ -3,7 +3,7 @@ must only panic explicitly
 
 import time { Date }
 import ./office { Listing, Report }
-import ./request { Count, Intake, Number, Request, Stage, Subject, Track }
+import ./request { Count, Intake, Name, Number, Request, Stage, Subject, Track }
 
 const earliest_date = Date { year: 1900, month: 1, day: 1 }
 
@@ -11,6 +11,7 @@ pub type Message =
   | enter(Intake)
   | perfect(Number, Date)
   | expedite(Number)
+  | give_name(Name)
   | take_next(Track, timeout: Duration)
   | finish(Number)
   | hand_back(Number)
@@ -35,6 +36,7 @@ pub fn parse(line: [u8], today: Date) -> Message fails BadLine {
       :perfect(parse_number(number), parse_date(date, today))
     }
     "EXPEDITE" => :expedite(parse_number(only(arguments)))
+    "NAME" => :give_name(parse_name(only(arguments)))
     "TAKE" => match arguments {
       [track] => :take_next(parse_track(track), forever)
       [track, seconds] =>
@@ -85,6 +87,8 @@ fn parse_date(word: [u8], today: Date) -> Date {
   date
 }
 
+fn parse_name(word: [u8]) -> Name { Name.of(word.utf8_lossy()) else fail BadLine.syntax }
+
 fn parse_track(word: [u8]) -> Track { Track.from_name(word.utf8_lossy()) else fail BadLine.syntax }
 
 fn parse_count(word: [u8]) -> Count { word.parse_digits(10) else fail BadLine.syntax }
@@ -97,8 +101,16 @@ pub fn describe(request: Request) -> Text {
   [
     "{request.number} {request.track().name} {priority} {stage_name(request.stage)}",
     "received={request.received} perfected={date_or_dash(request.perfected)}",
-    "pages={request.pages} offices={request.offices} subject={request.subject}",
+    "pages={request.pages} offices={request.offices}",
+    "{describe_holder(request.stage)}subject={request.subject}",
   ].join(" ")
+}
+
+// Only a request that's held under a name shows its holder.
+fn describe_holder(stage: Stage) -> Text {
+  :held(hold) = stage else return ""
+  name = hold.caseworker.given_name() else return ""
+  "holder={name} taken={date_or_dash(hold.taken)} "
 }
 
 fn date_or_dash(date: Date?) -> Text { date.map(known => "{known}") else "-" }
@@ -118,6 +130,15 @@ pub fn describe_report(report: Report, today: Date) -> Text {
 
 pub fn describe_listing(listing: Listing) -> Text {
   var text = "count={listing.count}"
-  for (number, hold) in listing.page { text.add(" {number}:-:{date_or_dash(hold.taken)}") }
+  for (number, hold) in listing.page {
+    name: Text = hold.caseworker.given_name() else "-"
+    text.add(" {number}:{name}:{date_or_dash(hold.taken)}")
+  }
+
   text
+}
+
+pub fn describe_caseload(name: Name, numbers: [Number]) -> Text {
+  if numbers.is_empty() { return "name={name} holds=-" }
+  "name={name} holds={numbers.map(number => "{number}").join(",")}"
 }

@@ -29,6 +29,31 @@ test "a malformed argument is a syntax error" {
   expect parse(line, today) fails :syntax
 }
 
+test "a name is 1 to 32 small letters, digits, dots, underscores and dashes, and starts with a letter" {
+  for name in ["a", "z", "ann.o_neil-09", "n".repeat(32)] {
+    expect parse("NAME {name}", today) is :give_name(parsed) and parsed == name
+  }
+
+  for name in [
+    "",
+    "Ann",
+    "aNn",
+    "9a",
+    ".a",
+    "_a",
+    "-",
+    "a:b",
+    "a,b",
+    "a b",
+    "zoë",
+    "n".repeat(33),
+  ] {
+    expect parse("NAME {name}", today) fails :syntax
+  }
+
+  expect parse(concat(["NAME a", [0xff]]), today) fails :syntax
+}
+
 test "a subject has to be UTF-8" {
   expect parse(concat(["ENTER 2027-02-01 - 1 0 ", [0xff]]), today) fails :syntax
 }
@@ -72,6 +97,10 @@ test "the words of a subject are joined by single spaces" {
 expect parse(each("", "show 1", "GET / HTTP/1.1"), today) fails :unknown
 
 test "a hold that an older build saved is listed with no date" {
-  hold = request.Hold { caseworker: request.ConnectionId(Uuid { high: 0, low: 1 }), taken: none }
+  hold = request.Hold {
+    caseworker: :unnamed(request.ConnectionId(Uuid { high: 0, low: 1 })),
+    taken: none,
+  }
+
   expect describe_listing(Listing { count: 1, page: [(7, hold)] }) == "count=1 7:-:-"
 }

@@ -9,6 +9,11 @@ import uuid { Uuid }
 const max_simple_pages = 100
 const max_simple_offices = 1
 
+const max_name_size = 32
+const name_characters = ascii_set("abcdefghijklmnopqrstuvwxyz0123456789._-")
+
+const max_caseload = 10
+
 pub type Track = simple | complex
 
 pub type Number = Size  // Requests are numbered from 1, in the order they're entered.
@@ -21,12 +26,25 @@ pub type Subject = Text where is_subject(it)
 pub type ConnectionId = distinct Uuid
 pub ConnectionId is Bytes
 
+pub type Name = Text where is_name(it)
+
+// All of the connections that give the same name are one caseworker.
+pub type Caseworker = unnamed(ConnectionId) | named(Name)
+
+// The connection that a command came from, and the name that it has given.
+pub data Sender { connection: ConnectionId, name: Name? = none }
+
+pub Sender is Bytes {
+  version = 2
+  fn upgrade(take old: ConnectionId) -> Sender { Sender { connection: old } }
+}
+
 // Who has a request, and the day that it was handed out. Older builds didn't save that day.
-pub data Hold { caseworker: ConnectionId, taken: Date? }
+pub data Hold { caseworker: Caseworker, taken: Date? }
 
 pub Hold is Bytes {
   version = 2
-  fn upgrade(take old: ConnectionId) -> Hold { Hold { caseworker: old, taken: none } }
+  fn upgrade(take old: ConnectionId) -> Hold { Hold { caseworker: :unnamed(old), taken: none } }
 }
 
 // A Hold is boxed so that it takes no room in the many requests that aren't held.
@@ -50,6 +68,25 @@ fn is_subject(text: Str) -> Bool {
   not text.is_empty() and not text.chars.any(char => char.is_unsafe_to_print())
 }
 
+fn is_name(text: Str) -> Bool {
+  text.size <= max_name_size
+    and text.get(0) is some('a'..='z')
+    and text.bytes.all(byte => name_characters.has(byte))
+}
+
+pub fn Sender.caseworker(self) -> Caseworker {
+  if @name is some(name) { :named(name) } else { :unnamed(@connection) }
+}
+
+pub fn Caseworker.given_name(self) -> Name? {
+  if self is :named(name) { name } else { none }
+}
+
+// How many requests they may hold, over both tracks together.
+pub fn Caseworker.limit(self) -> Size {
+  if self is :named(_) { max_caseload } else { 1 }
+}
+
 pub fn Request.track(self) -> Track {
   // The track depends on the pages and the offices, and on nothing else.
   claim (result is :simple) == (@pages <= 100 and @offices <= 1)
@@ -65,6 +102,6 @@ pub spec fn Request.is_held_in(self, track: Track) -> Bool {
   @stage is :held(_) and @track() == track
 }
 
-pub fn Request.holder(self) -> ConnectionId? {
+pub fn Request.holder(self) -> Caseworker? {
   if @stage is :held(hold) { hold.caseworker } else { none }
 }

@@ -8,8 +8,10 @@ part proofs/snapshot
 import bytes { Bytes }
 import time { Date }
 import server/state_machine
-import ./office { Listing, Office, Refusal, Report, changed_only, goes_before, is_unharmed }
-import ./request { ConnectionId, Hold, Intake, Number, Request, Track }
+import ./office {
+  Listing, Office, Refusal, Report, changed_only, count_held_by, goes_before, is_unharmed, most_for,
+}
+import ./request { Caseworker, ConnectionId, Hold, Intake, Name, Number, Request, Sender, Track }
 
 pub type State { office: Office = Office(), commands_run: Int = 0 }
 
@@ -21,8 +23,8 @@ pub type Command =
   | perfect(Number, Date)
   | expedite(Number)
   | take_next(Hold, Track)
-  | finish(ConnectionId, Number)
-  | hand_back(ConnectionId, Number)
+  | finish(Sender, Number)
+  | hand_back(Sender, Number)
 
 pub Command is Bytes { is_saved = true }
 
@@ -33,16 +35,18 @@ pub type Query =
   | request(Number)
   | report(Track)
   | held(Track, after: Number)
-  | is_holding(ConnectionId)
-  | holds
+  | has_room(Caseworker)
+  | caseload(Name)
+  | unnamed_holds
   | lengths
 
 pub type Finding =
   | request(Request?)
   | report(Report)
   | held(Listing)
-  | is_holding(Bool)
-  | holds(Map<ConnectionId, Number>)
+  | has_room(Bool)
+  | caseload(List<Number>)
+  | unnamed_holds(Map<ConnectionId, Number>)
   | lengths(Lengths)
 
 pub type Row = commands_run(Int) | request(Request)
@@ -98,8 +102,8 @@ pub fn State.execute(edit self, command: Command) -> Request fails Refusal {
     :perfect(number, date) => @office.perfect(number, date)
     :expedite(number) => @office.expedite(number)
     :take_next(hold, track) => @office.take_next(hold, track)
-    :finish(caseworker, number) => @office.finish(caseworker, number)
-    :hand_back(caseworker, number) => @office.hand_back(caseworker, number)
+    :finish(sender, number) => @office.finish(sender.caseworker(), number)
+    :hand_back(sender, number) => @office.hand_back(sender.caseworker(), number)
   }
 }
 
@@ -108,11 +112,18 @@ pub fn State.look_up(self, query: Query) -> Finding {
     :request(number) => result is :request(found) and found == @office.requests.get(number)
     :report(track) => result is :report(found) and found == @office.report(track)
     :held(track, after) => result is :held(found) and found == @office.list_held(track, after)
-    :is_holding(caseworker) =>
-      result is :is_holding(found) and found == holds_any(@office, caseworker)
-    :holds => result is :holds(found) and every caseworker: ConnectionId, number: Number {
-      (found.get(caseworker) == number) == (@office.requests.get(number)?.holder() == caseworker)
-    }
+    :has_room(caseworker) => result is :has_room(found) and found != is_full(@office, caseworker)
+    :caseload(name) => result is :caseload(found)
+      and found.is_sorted()
+      and found.size == count_held_by(@office.requests, :named(name))
+      and every number: Number {
+        found.has(number) == (@office.requests.get(number)?.holder() == :named(name))
+      }
+    :unnamed_holds => result is :unnamed_holds(found)
+      and every connection: ConnectionId, number: Number {
+        (found.get(connection) == number)
+          == (@office.requests.get(number)?.holder() == :unnamed(connection))
+      }
     :lengths => result is :lengths(found)
       and found.simple == count_queued(@office, :simple)
       and found.complex == count_queued(@office, :complex)
@@ -123,8 +134,9 @@ pub fn State.look_up(self, query: Query) -> Finding {
     :request(number) => :request(@office.requests.get(number))
     :report(track) => :report(@office.report(track))
     :held(track, after) => :held(@office.list_held(track, after))
-    :is_holding(caseworker) => :is_holding(@office.holds.has(caseworker))
-    :holds => :holds(@office.holds)
+    :has_room(caseworker) => :has_room(@office.has_room(caseworker))
+    :caseload(name) => :caseload(@office.caseloads.of(name))
+    :unnamed_holds => :unnamed_holds(@office.caseloads.unnamed)
     :lengths => :lengths(Lengths {
       simple: @office.length(:simple),
       complex: @office.length(:complex),
@@ -135,7 +147,7 @@ pub fn State.look_up(self, query: Query) -> Finding {
 
 // ## The terms of those claims
 
-// These look only at the requests, and not at the queues or the holds that index them.
+// These look only at the requests, and not at the queues or the caseloads that index them.
 spec fn refusal_of(office: Office, command: Command) -> Refusal? {
   match command {
     :enter(intake) => if intake.perfected is some(date) and date < intake.received {
@@ -153,12 +165,12 @@ spec fn refusal_of(office: Office, command: Command) -> Refusal? {
       if was.stage is :finished { :finished } else { none }
     }
     :take_next(hold, track) => {
-      if holds_any(office, hold.caseworker) { return :holding }
+      if is_full(office, hold.caseworker) { return :holding }
       if any _, request in office.requests { request.is_queued_in(track) } { none } else { :empty }
     }
-    :finish(caseworker, number) | :hand_back(caseworker, number) => {
+    :finish(sender, number) | :hand_back(sender, number) => {
       was = office.requests.get(number) else return :missing
-      if was.holder() == caseworker { none } else { :unheld }
+      if is_held_by(was, sender) { none } else { :unheld }
     }
   }
 }
@@ -198,8 +210,16 @@ spec fn entries_for(request: Request?) -> Int {
   if kept.stage is :queued | :held(_) { 2 } else { 1 }
 }
 
-spec fn holds_any(office: Office, caseworker: ConnectionId) -> Bool {
-  any _, request in office.requests { request.holder() == caseworker }
+spec fn is_full(office: Office, caseworker: Caseworker) -> Bool {
+  count_held_by(office.requests, caseworker) >= most_for(caseworker)
+}
+
+spec fn is_held_by(request: Request, sender: Sender) -> Bool {
+  match request.holder() {
+    some(:named(name)) => sender.name == name
+    some(:unnamed(connection)) => sender.name is none and sender.connection == connection
+    none => false
+  }
 }
 
 spec fn count_queued(office: Office, track: Track) -> Int {

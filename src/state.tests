@@ -5,7 +5,9 @@ import ./model { Day, Model, Step, Worker }
 
 fn date(day: Day) -> Date { Date { year: 2027, month: 1, day } }
 
-fn caseworker(worker: Worker) -> ConnectionId { ConnectionId(Uuid { high: 0, low: worker }) }
+fn sender(worker: Worker) -> Sender {
+  Sender { connection: ConnectionId(Uuid { high: 0, low: worker }) }
+}
 
 fn apply(edit state: State, step: Step) -> Int? {
   command: Command = match step {
@@ -19,10 +21,11 @@ fn apply(edit state: State, step: Step) -> Int? {
     :perfect(number, day) => :perfect(number, date(day))
     :expedite(number) => :expedite(number)
     :take_next(worker, track) =>
-      :take_next(Hold { caseworker: caseworker(worker), taken: date(3) }, track)
-    :finish(worker, number) => :finish(caseworker(worker), number)
-    :hand_back(worker, number) => :hand_back(caseworker(worker), number)
-    :leave(worker) => :hand_back(caseworker(worker), try state.office.holds.get(caseworker(worker)))
+      :take_next(Hold { caseworker: sender(worker).caseworker(), taken: date(3) }, track)
+    :finish(worker, number) => :finish(sender(worker), number)
+    :hand_back(worker, number) => :hand_back(sender(worker), number)
+    :leave(worker) =>
+      :hand_back(sender(worker), try state.office.caseloads.unnamed.get(sender(worker).connection))
     :mistype(_) => return none  // It never reaches the state.
     :restart => {
       state = through_snapshot(state)
@@ -88,7 +91,7 @@ test "a held request that was saved by that build keeps its holder, and has no d
   )
   holder = ConnectionId(Uuid { high: 0xe356fe4330a444c5, low: 0x97902073ffd37018 })
   expect row is :request(request)
-    and request.stage == :held(Box.of(Hold { caseworker: holder, taken: none }))
+    and request.stage == :held(Box.of(Hold { caseworker: :unnamed(holder), taken: none }))
 }
 
 fn read_old<T: Bytes<bytes.Anywhere> + Owned>(hex: Str) -> T {

@@ -11,7 +11,7 @@ import ./lineup
 import ./lobby { Lobby }
 import ./office { Refusal }
 import ./protocol { BadLine }
-import ./request { ConnectionId, Request, Track }
+import ./request { Name, Request, Sender, Track }
 import ./state { Command }
 
 const max_line_size = 4_096
@@ -29,10 +29,12 @@ pub const options: listener.Options = listener.Options {
 }
 
 pub fn handle_connection(edit connection: listener.Connection, time_zone: Zone) {
-  // Nothing is taken while a sweep is owed, or by someone whose leaving wouldn't call for one.
+  // Nothing is taken while a sweep is owed, or by someone unnamed whose leaving wouldn't call for
+  // one.
   claim before engine.execute(command) {
     if command is :take_next(hold, _) {
-      last Lobby.sweep_status() returned :done and Lobby.note_taker(hold.caseworker) called
+      last Lobby.sweep_status() returned :done
+        and if hold.caseworker is :unnamed(taker) { Lobby.note_taker(taker) called }
     }
   }
 
@@ -44,13 +46,14 @@ pub fn handle_connection(edit connection: listener.Connection, time_zone: Zone) 
   }
 
   visit = lobby.begin_visit()
+  var sender = Sender { connection: visit.connection }
   var has_had_ok = false
   loop {
     connection.mark_idle()  // A shutdown doesn't wait for a connection that is between requests.
     line = connection.read_line(max_line_size)
     today = engine.today(time_zone)
     reply = {
-      confirmation = respond(edit connection, visit.connection, line, today, time_zone)
+      confirmation = respond(edit connection, edit sender, line, today, time_zone)
       has_had_ok = true
       confirmation
     } catch e {
@@ -74,7 +77,7 @@ pub fn handle_connection(edit connection: listener.Connection, time_zone: Zone) 
 
 fn respond(
   edit connection: listener.Connection,
-  caseworker: ConnectionId,
+  edit sender: Sender,
   line: [u8],
   today: Date,
   time_zone: Zone,
@@ -97,15 +100,16 @@ fn respond(
     :enter(intake) => confirm(engine.execute(:enter(intake)))
     :perfect(number, date) => confirm(engine.execute(:perfect(number, date)))
     :expedite(number) => confirm(engine.execute(:expedite(number)))
+    :give_name(name) => give_name(edit sender, name)
     :take_next(track, timeout) => {
-      request = wait_to_take(edit connection, caseworker, track, timeout, time_zone)
+      request = wait_to_take(edit connection, sender, track, timeout, time_zone)
 
       // A caseworker may be silent for days while they work. TCP keepalive drops a dead peer.
       connection.idle_timeout = forever
       confirm(request)
     }
-    :finish(number) => end_hold(edit connection, :finish(caseworker, number))
-    :hand_back(number) => end_hold(edit connection, :hand_back(caseworker, number))
+    :finish(number) => end_hold(edit connection, :finish(sender, number))
+    :hand_back(number) => end_hold(edit connection, :hand_back(sender, number))
     :show(number) => confirm(engine.find_request(number))
     :report(track) => "OK {protocol.describe_report(engine.report(track), today)}"
     :held(track, after) => "OK {protocol.describe_listing(engine.list_held(track, after))}"
@@ -113,6 +117,17 @@ fn respond(
 }
 
 spec fn is_credible(date: Date, today: Date) -> Bool { date.year >= 1900 and date <= today }
+
+fn give_name(edit sender: Sender, name: Name) -> Text {
+  if sender.name is some(given) and given != name { fail Refusal.named }
+
+  // Under a name, they could no longer finish the one request that they hold without it.
+  if sender.name is none and not engine.has_room(sender.caseworker()) { fail Refusal.holding }
+
+  numbers = engine.caseload(name)
+  sender.name = name
+  "OK {protocol.describe_caseload(name, numbers)}"
+}
 
 fn end_hold(edit connection: listener.Connection, command: Command) -> Text {
   request = engine.execute(command)
@@ -125,20 +140,20 @@ type Attempt = taken(Request) | refused(Refusal) | failed(error.Error)
 
 fn wait_to_take(
   edit connection: listener.Connection,
-  caseworker: ConnectionId,
+  sender: Sender,
   track: Track,
   timeout: Duration,
   time_zone: Zone,
 ) -> Request {
   connection.flush()  // Otherwise `wait_in_queue` would wait for this before it joined.
 
-  attempt = try_from_doorway(caseworker, track, time_zone) else waiters.wait_in_queue(
+  attempt = try_from_doorway(sender, track, time_zone) else waiters.wait_in_queue(
     edit connection,
     [lineup.key],
     timeout,
     waiters.WaitOptions {},
     query => Lobby.answer_waiter(track, query),
-    _ => try_to_take(caseworker, track, time_zone),
+    _ => try_to_take(sender, track, time_zone),
   )
   match attempt {
     some(:taken(request)) => request
@@ -151,20 +166,20 @@ fn wait_to_take(
 
 // Returns none if the caseworker has to join the waiters. Nothing may wait between this and that,
 // or the next in the doorway could pass them.
-fn try_from_doorway(caseworker: ConnectionId, track: Track, time_zone: Zone) -> Attempt? {
-  ticket = lobby.take_ticket(caseworker, track)
+fn try_from_doorway(sender: Sender, track: Track, time_zone: Zone) -> Attempt? {
+  ticket = lobby.take_ticket(sender.connection, track)
 
   // Tell them now, and not after a wait that could only end in this refusal.
-  if engine.is_holding(caseworker) { return :refused(:holding) }
+  if not engine.has_room(sender.caseworker()) { return :refused(:holding) }
 
   ticket.wait_for_turn()
   lobby.wait_for_sweep()  // A queue isn't empty if an abandoned request is on its way back.
-  if Lobby.has_spare_request(track) { try_to_take(caseworker, track, time_zone) } else { none }
+  if Lobby.has_spare_request(track) { try_to_take(sender, track, time_zone) } else { none }
 }
 
 // Returns none if another caseworker got there first, so that this one goes on waiting.
-fn try_to_take(caseworker: ConnectionId, track: Track, time_zone: Zone) -> Attempt? {
-  request = engine.take_next(caseworker, track, time_zone) catch e {
+fn try_to_take(sender: Sender, track: Track, time_zone: Zone) -> Attempt? {
+  request = engine.take_next(sender.caseworker(), track, time_zone) catch e {
     return match e {
       Refusal(:empty) => none
       Refusal(refusal) => :refused(refusal)

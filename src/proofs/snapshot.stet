@@ -24,7 +24,7 @@ pub fn through_rows(state: State) -> State {
 
     prove if row is :request(request) { not restored.office.requests.has(request.number) }
     prove if row is :request(request) and request.holder() is some(caseworker) {
-      not restored.office.holds.has(caseworker)
+      restored.office.has_room(caseworker)
     }
 
     restored.restore(row)
