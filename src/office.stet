@@ -4,7 +4,7 @@ must only panic explicitly
 import time { Date }
 import ./caseloads { Caseloads }
 import ./queue { Place, Queue }
-import ./request { Caseworker, Hold, Intake, Number, Request, Track }
+import ./request { Caseworker, Hold, Intake, Name, Number, Request, Track }
 import ./roster { Roster }
 
 pub type Refusal =
@@ -311,6 +311,28 @@ pub fn Office.report(self, track: Track) -> Report {
   }
 
   Report { length: @length(track), oldest: @queue(track).oldest() }
+}
+
+// Hands a request back for its holder, who has to have that name. None fits any unnamed holder.
+pub fn Office.release(edit self, number: Number, name: Name?) -> Request {
+  claim succeeds == ((old @requests).get(number) is some(was) and is_held_under(was, name))
+  claim if fails { identical(self, old self) }
+  claim if succeeds {
+    result == Request { ..(old @requests)[number], stage: :queued }
+      and changed_only(old self, self, result)
+  }
+
+  holder = @find(number).holder() else fail Refusal.unheld
+  if holder.given_name() != name { fail Refusal.unheld }
+  @hand_back(holder, number)
+}
+
+pub spec fn is_held_under(request: Request, name: Name?) -> Bool {
+  match request.holder() {
+    some(:named(holder)) => name == holder
+    some(:unnamed(_)) => name is none
+    none => false
+  }
 }
 
 pub fn Office.list_held(self, track: Track, after: Number) -> Listing {

@@ -18,6 +18,7 @@ pub type Message =
   | show(Number)
   | report(Track)
   | held(Track, after: Number)
+  | release(Number, Name?)
 
 pub type BadLine =
   | unknown  // It isn't a command.
@@ -51,6 +52,10 @@ pub fn parse(line: [u8], today: Date) -> Message fails BadLine {
       [track] => :held(parse_track(track), 0)
       [track, after] => :held(parse_track(track), parse_number(after))
       else => fail BadLine.syntax
+    }
+    "RELEASE" => {
+      [number, name] = arguments else fail BadLine.syntax
+      :release(parse_number(number), if name == "-" { none } else { parse_name(name) })
     }
     else => fail BadLine.unknown
   }

@@ -15,6 +15,10 @@ test "a malformed argument is a syntax error" {
     "HELD urgent",
     "HELD simple -1",
     "HELD simple 1 2",
+    "RELEASE 1",
+    "RELEASE ann 1",
+    "RELEASE 1 Ann",
+    "RELEASE 1 ann bo",
     "EXPEDITE x",
     "PERFECT 1",
     "PERFECT 1 -",

@@ -9,7 +9,8 @@ import bytes { Bytes }
 import time { Date }
 import server/state_machine
 import ./office {
-  Listing, Office, Refusal, Report, changed_only, count_held_by, goes_before, is_unharmed, most_for,
+  Listing, Office, Refusal, Report, changed_only, count_held_by, goes_before, is_held_under,
+  is_unharmed, most_for,
 }
 import ./request { Caseworker, ConnectionId, Hold, Intake, Name, Number, Request, Sender, Track }
 
@@ -25,6 +26,7 @@ pub type Command =
   | take_next(Hold, Track)
   | finish(Sender, Number)
   | hand_back(Sender, Number)
+  | release(Number, Name?)
 
 pub Command is Bytes { is_saved = true }
 
@@ -87,6 +89,18 @@ pub fn State.execute(edit self, command: Command) -> Request fails Refusal {
     @office.requests.get(number) is some(now) and is_unharmed(was, now)
   }
 
+  // A request stays with its holder until they finish or return it, or it's released from them.
+  claim every number, was in old @office.requests {
+    if was.stage is :held(_) and @office.requests[number].stage != was.stage {
+      match command {
+        :finish(sender, asked) | :hand_back(sender, asked) =>
+          asked == number and is_held_by(was, sender)
+        :release(asked, name) => asked == number and is_held_under(was, name)
+        else => false
+      }
+    }
+  }
+
   // Short memory refuses just the commands that would leave more to keep.
   claim if succeeds {
     may_grow(command)
@@ -104,6 +118,7 @@ pub fn State.execute(edit self, command: Command) -> Request fails Refusal {
     :take_next(hold, track) => @office.take_next(hold, track)
     :finish(sender, number) => @office.finish(sender.caseworker(), number)
     :hand_back(sender, number) => @office.hand_back(sender.caseworker(), number)
+    :release(number, name) => @office.release(number, name)
   }
 }
 
@@ -172,6 +187,10 @@ spec fn refusal_of(office: Office, command: Command) -> Refusal? {
       was = office.requests.get(number) else return :missing
       if is_held_by(was, sender) { none } else { :unheld }
     }
+    :release(number, name) => {
+      was = office.requests.get(number) else return :missing
+      if is_held_under(was, name) { none } else { :unheld }
+    }
   }
 }
 
@@ -199,7 +218,7 @@ spec fn is_outcome(office: Office, command: Command, now: Request) -> Bool {
       }
     :finish(_, number) =>
       was.stage is :held(_) and now == Request { ..was, stage: :finished } and now.number == number
-    :hand_back(_, number) =>
+    :hand_back(_, number) | :release(number, _) =>
       was.stage is :held(_) and now == Request { ..was, stage: :queued } and now.number == number
   }
 }

@@ -92,7 +92,7 @@ fn respond(
       :enter(intake) => is_credible(intake.received, today)
         and if intake.perfected is some(date) { is_credible(date, today) }
       :perfect(_, date) => is_credible(date, today)
-      :expedite(_) | :take_next(_, _) | :finish(_, _) | :hand_back(_, _) => true
+      :expedite(_) | :take_next(_, _) | :finish(_, _) | :hand_back(_, _) | :release(_, _) => true
     }
   }
 
@@ -113,6 +113,7 @@ fn respond(
     :show(number) => confirm(engine.find_request(number))
     :report(track) => "OK {protocol.describe_report(engine.report(track), today)}"
     :held(track, after) => "OK {protocol.describe_listing(engine.list_held(track, after))}"
+    :release(number, name) => confirm(engine.execute(:release(number, name)))
   }
 }
 
