@@ -7,7 +7,7 @@ import server/scenarios {
   becomes_true, checkpoint, close, kill, move_clock, power_loss, send_sigterm, set_disk_fault,
   start, wait, write_bytes, write_file,
 }
-import ./model { File, Model, Step, Worker }
+import ./model { Alias, File, Model, Step, Worker, head_start }
 import ./request { Intake, Track }
 
 with scenarios
@@ -1029,9 +1029,14 @@ type Floor {
 test "the server agrees with the model, as caseworkers wait and leave and it restarts" (
   steps: [Step; 40],
   loses_power: Bool,
+  is_busy: Bool,
 ) {
   with_server(() => {
     var floor = Floor {}
+    if is_busy {
+      for step in head_start() { floor.send(step) }
+    }
+
     floor.send(:enter(1, 2, false, false))
     for step in steps {
       match step {
@@ -1048,6 +1053,7 @@ test "the server agrees with the model, as caseworkers wait and leave and it res
       floor.serve_line()
       for track in Track.all {
         expect ask("clerk", "REPORT {track.name}") == report_on(floor.model.queue(track))
+        expect ask("clerk", "HELD {track.name}") == listing_of(floor.model.held(track))
       }
     }
   })
@@ -1071,8 +1077,10 @@ fn Floor.send(edit self, step: Step) {
   if @model.apply(step) is some(number) {
     expect reply == confirmation(@model.files[number - 1])
     if sender is some(worker) { @had_ok.add(worker) }
-  } else if step is :take_next(worker, track)
-      and not @model.files.any(file => file.holder == worker) {
+  } else if step is :give_name(worker, alias) {
+    expect reply == answer_to_name(@model, worker, alias)
+    if reply.starts_with("OK ") { @had_ok.add(worker) }
+  } else if step is :take_next(worker, track) and not @model.is_full(worker) {
     expect reply == ""
     @line.push((worker, track))
   } else {
@@ -1093,6 +1101,8 @@ fn Floor.serve_line(edit self) {
     if @model.apply(:take_next(worker, track)) is some(number) {
       expect receive("worker-{worker}") == confirmation(@model.files[number - 1])
       @had_ok.add(worker)
+    } else if not @model.queue(track).is_empty() {
+      expect receive("worker-{worker}") == "ERR holding"
     } else {
       @line.push((worker, track))
     }
@@ -1110,9 +1120,11 @@ fn line_for(step: Step) -> (Worker?, Text) {
     }
     :perfect(number, day) => (none, "PERFECT {number} 2027-02-0{day}")
     :expedite(number) => (none, "EXPEDITE {number}")
+    :give_name(worker, alias) => (worker, "NAME {alias.name}")
     :take_next(worker, track) => (worker, "TAKE {track.name}")
     :finish(worker, number) => (worker, "FINISH {number}")
     :hand_back(worker, number) => (worker, "RETURN {number}")
+    :release(number, alias) => (none, "RELEASE {number} {alias?.name else "-"}")
     :mistype(worker) => (worker, "finish 1")
     :leave(_) | :restart => panic("that step has no line")
   }
@@ -1132,4 +1144,16 @@ fn stage_of(file: File) -> Text {
 fn report_on(queue: [File]) -> Text {
   oldest = queue.min_by(file => file.perfected else 0) else return "OK length=0 oldest=- age_days=-"
   "OK length={queue.size} oldest={oldest.number} age_days={29 - (oldest.perfected else 0)}"
+}
+
+fn answer_to_name(model: Model, worker: Worker, asked: Alias) -> Text {
+  alias = model.aliases.get(worker) else return "ERR holding"
+  if alias != asked { return "ERR named" }
+  holds = model.caseload(worker).map(number => "{number}").join(",")
+  "OK name={alias.name} holds={if holds.is_empty() { "-" } else { holds }}"
+}
+
+fn listing_of(held: [File]) -> Text {
+  entries = held.map(file => " {file.number}:{file.alias()?.name else "-"}:2027-03-01")
+  "OK count={held.size}{entries.join("")}"
 }

@@ -1,15 +1,21 @@
 // Compares the State with the plain model.
 import codec
 import uuid { Uuid }
-import ./model { Day, Model, Step, Worker }
+import ./model { Alias, Day, Model, Step, Worker, head_start }
 
 fn date(day: Day) -> Date { Date { year: 2027, month: 1, day } }
 
-fn sender(worker: Worker) -> Sender {
-  Sender { connection: ConnectionId(Uuid { high: 0, low: worker }) }
+fn connection_of(worker: Worker) -> ConnectionId { ConnectionId(Uuid { high: 0, low: worker }) }
+
+fn name_of(alias: Alias) -> Name { Name.of(alias.name) else panic("it's a name") }
+
+// The state doesn't keep the names that connections have given, so those come from the model.
+fn sender(model: Model, worker: Worker) -> Sender {
+  name = model.aliases.get(worker).map(alias => name_of(alias))
+  Sender { connection: connection_of(worker), name }
 }
 
-fn apply(edit state: State, step: Step) -> Int? {
+fn apply(edit state: State, model: Model, step: Step) -> Int? {
   command: Command = match step {
     :enter(received, perfected, is_long, has_many_offices) => :enter(Intake {
       received: date(received),
@@ -21,12 +27,15 @@ fn apply(edit state: State, step: Step) -> Int? {
     :perfect(number, day) => :perfect(number, date(day))
     :expedite(number) => :expedite(number)
     :take_next(worker, track) =>
-      :take_next(Hold { caseworker: sender(worker).caseworker(), taken: date(3) }, track)
-    :finish(worker, number) => :finish(sender(worker), number)
-    :hand_back(worker, number) => :hand_back(sender(worker), number)
-    :leave(worker) =>
-      :hand_back(sender(worker), try state.office.caseloads.unnamed.get(sender(worker).connection))
-    :mistype(_) => return none  // It never reaches the state.
+      :take_next(Hold { caseworker: sender(model, worker).caseworker(), taken: date(3) }, track)
+    :finish(worker, number) => :finish(sender(model, worker), number)
+    :hand_back(worker, number) => :hand_back(sender(model, worker), number)
+    :release(number, alias) => :release(number, alias.map(given => name_of(given)))
+    :leave(worker) => {
+      connection = connection_of(worker)
+      :hand_back(Sender { connection }, try state.office.caseloads.unnamed.get(connection))
+    }
+    :give_name(_, _) | :mistype(_) => return none  // These never change the state.
     :restart => {
       state = through_snapshot(state)
       return none
@@ -48,10 +57,15 @@ fn through_snapshot(state: State) -> State {
   restored
 }
 
-test "the state agrees with a plain list of files" (steps: [Step; 60]) {
+test "the state agrees with a plain list of files" (steps: [Step; 60], is_busy: Bool) {
   var state = State(), model = Model {}
-  for step in steps {
-    expect apply(edit state, step) == model.apply(step)
+  for step in (if is_busy { head_start() } else { [] }) + steps {
+    expect apply(edit state, model, step) == model.apply(step)
+    for worker, alias in model.aliases {
+      expect state.office.caseloads.of(name_of(alias)).map(number => Int(number))
+        == model.caseload(worker)
+    }
+
     for track in Track.all {
       queue = model.queue(track)
       report = state.office.report(track)
