@@ -78,8 +78,8 @@ pub fn list_held(track: Track, after: Number) -> Listing {
   found
 }
 
-pub fn has_room(caseworker: Caseworker) -> Bool {
-  :has_room(found) = look_up(:has_room(caseworker)) else panic(mismatch)
+pub fn count_held(caseworker: Caseworker) -> Size {
+  :count_held(found) = look_up(:count_held(caseworker)) else panic(mismatch)
   found
 }
 

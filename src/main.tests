@@ -829,6 +829,59 @@ test "a released request goes back to its place, and its holder is told nothing 
   })
 }
 
+fn is_closed(connection: Str) -> Bool { write_bytes(connection, "", 1s).is_closed() }
+
+test "silent connections stay while their name holds any request, and for 30 minutes after" {
+  with_server(() => {
+    for connection in ["ann", "laptop"] { sign_in(connection, "ann") }
+    sign_in("bo", "bo")
+    enter_and_take("ann", 2)
+    expect ask("ann", "FINISH 1") == "OK 1 simple standard finished"
+    wait(2h)
+    expect not is_closed("ann") and not is_closed("laptop") and is_closed("bo")
+
+    expect ask("laptop", "FINISH 2") == "OK 2 simple standard finished"
+    wait(28m)
+    expect not is_closed("ann") and not is_closed("laptop")
+    wait(3m)
+    expect is_closed("ann") and is_closed("laptop")
+  })
+}
+
+test "a silent holder whose request is released stays connected for 30 minutes more" {
+  with_server(() => {
+    name = each("-", "ann")
+    if name != "-" { sign_in("ann", name) }
+    enter_and_take("ann", 1)
+    wait(each(29m, 2h))
+    expect ask("new boss", "RELEASE 1 {name}") == "OK 1 simple standard queued"
+    wait(28m)
+    expect not is_closed("ann")
+    wait(3m)
+    expect is_closed("ann")
+  })
+}
+
+test "a caseworker who has been silent can still wait for hours, and is told why they're cut off" {
+  with_server(() => {
+    sign_in("ann", "ann")
+    wait(5m)
+    post("ann", "TAKE simple")
+    wait(2h)
+    enter("2027-02-01")
+    expect receive("ann") == "OK 1 simple standard held"
+
+    wait(5m)
+    if each(true, false) {
+      send_sigterm()
+      expect receive("ann") == "ERR stopping"
+    } else {
+      set_disk_fault(:error)
+      expect write_bytes("ann", "FINISH 1\n", 2m).bytes() == "ERR unconfirmed\n"
+    }
+  })
+}
+
 test "of a FINISH and two RELEASEs that come at once, just one succeeds" {
   with_server(() => {
     for name in ["ann", "bo"] { sign_in(name, name) }

@@ -37,7 +37,7 @@ pub type Query =
   | request(Number)
   | report(Track)
   | held(Track, after: Number)
-  | has_room(Caseworker)
+  | count_held(Caseworker)
   | caseload(Name)
   | unnamed_holds
   | lengths
@@ -46,7 +46,7 @@ pub type Finding =
   | request(Request?)
   | report(Report)
   | held(Listing)
-  | has_room(Bool)
+  | count_held(Size)
   | caseload(List<Number>)
   | unnamed_holds(Map<ConnectionId, Number>)
   | lengths(Lengths)
@@ -127,7 +127,8 @@ pub fn State.look_up(self, query: Query) -> Finding {
     :request(number) => result is :request(found) and found == @office.requests.get(number)
     :report(track) => result is :report(found) and found == @office.report(track)
     :held(track, after) => result is :held(found) and found == @office.list_held(track, after)
-    :has_room(caseworker) => result is :has_room(found) and found != is_full(@office, caseworker)
+    :count_held(caseworker) =>
+      result is :count_held(found) and found == count_held_by(@office.requests, caseworker)
     :caseload(name) => result is :caseload(found)
       and found.is_sorted()
       and found.size == count_held_by(@office.requests, :named(name))
@@ -149,7 +150,7 @@ pub fn State.look_up(self, query: Query) -> Finding {
     :request(number) => :request(@office.requests.get(number))
     :report(track) => :report(@office.report(track))
     :held(track, after) => :held(@office.list_held(track, after))
-    :has_room(caseworker) => :has_room(@office.has_room(caseworker))
+    :count_held(caseworker) => :count_held(@office.caseloads.count(caseworker))
     :caseload(name) => :caseload(@office.caseloads.of(name))
     :unnamed_holds => :unnamed_holds(@office.caseloads.unnamed)
     :lengths => :lengths(Lengths {

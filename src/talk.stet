@@ -12,9 +12,11 @@ import ./lobby { Lobby }
 import ./office { Refusal }
 import ./protocol { BadLine }
 import ./request { Name, Request, Sender, Track }
-import ./state { Command }
 
 const max_line_size = 4_096
+
+// How often to check whether a silent caseworker still holds a request.
+const recheck_interval = 1m
 
 pub const options: listener.Options = listener.Options {
   idle_timeout: 30m,
@@ -50,7 +52,7 @@ pub fn handle_connection(edit connection: listener.Connection, time_zone: Zone) 
   var has_had_ok = false
   loop {
     connection.mark_idle()  // A shutdown doesn't wait for a connection that is between requests.
-    line = connection.read_line(max_line_size)
+    line = next_line(edit connection, sender)
     today = engine.today(time_zone)
     reply = {
       confirmation = respond(edit connection, edit sender, line, today, time_zone)
@@ -73,6 +75,24 @@ pub fn handle_connection(edit connection: listener.Connection, time_zone: Zone) 
 
     connection.send("{reply}\n")
   }
+}
+
+// A caseworker may be silent for days while they work, and TCP keepalive drops a dead peer. So
+// silence only counts while they hold nothing, which a supervisor or a namesake can change.
+fn next_line(edit connection: listener.Connection, sender: Sender) -> List<u8> {
+  var silence = 0s
+  loop {
+    return connection.read_line(max_line_size) catch :idle {
+      if connection.buffered_size() > 0 { fail listener.EndReason.idle }  // It stalled mid-line.
+      silence = if may_be_holding(sender) { 0s } else { silence + connection.idle_timeout }
+      if silence >= options.idle_timeout { fail listener.EndReason.idle }
+      continue
+    }
+  }
+}
+
+fn may_be_holding(sender: Sender) -> Bool {
+  (engine.count_held(sender.caseworker()) > 0) catch _ { true }
 }
 
 fn respond(
@@ -100,16 +120,18 @@ fn respond(
     :enter(intake) => confirm(engine.execute(:enter(intake)))
     :perfect(number, date) => confirm(engine.execute(:perfect(number, date)))
     :expedite(number) => confirm(engine.execute(:expedite(number)))
-    :give_name(name) => give_name(edit sender, name)
+    :give_name(name) => {
+      reply = give_name(edit sender, name)
+      connection.idle_timeout = recheck_interval
+      reply
+    }
     :take_next(track, timeout) => {
       request = wait_to_take(edit connection, sender, track, timeout, time_zone)
-
-      // A caseworker may be silent for days while they work. TCP keepalive drops a dead peer.
-      connection.idle_timeout = forever
+      connection.idle_timeout = recheck_interval
       confirm(request)
     }
-    :finish(number) => end_hold(edit connection, :finish(sender, number))
-    :hand_back(number) => end_hold(edit connection, :hand_back(sender, number))
+    :finish(number) => confirm(engine.execute(:finish(sender, number)))
+    :hand_back(number) => confirm(engine.execute(:hand_back(sender, number)))
     :show(number) => confirm(engine.find_request(number))
     :report(track) => "OK {protocol.describe_report(engine.report(track), today)}"
     :held(track, after) => "OK {protocol.describe_listing(engine.list_held(track, after))}"
@@ -122,18 +144,12 @@ spec fn is_credible(date: Date, today: Date) -> Bool { date.year >= 1900 and dat
 fn give_name(edit sender: Sender, name: Name) -> Text {
   if sender.name is some(given) and given != name { fail Refusal.named }
 
-  // Under a name, they could no longer finish the one request that they hold without it.
-  if sender.name is none and not engine.has_room(sender.caseworker()) { fail Refusal.holding }
+  // Under a name, they could no longer finish a request that they took without one.
+  if sender.name is none and engine.count_held(sender.caseworker()) > 0 { fail Refusal.holding }
 
   numbers = engine.caseload(name)
   sender.name = name
   "OK {protocol.describe_caseload(name, numbers)}"
-}
-
-fn end_hold(edit connection: listener.Connection, command: Command) -> Text {
-  request = engine.execute(command)
-  connection.idle_timeout = options.idle_timeout
-  confirm(request)
 }
 
 // `wait_in_queue` can't pass a failure on, so one comes out as its result.
@@ -171,7 +187,8 @@ fn try_from_doorway(sender: Sender, track: Track, time_zone: Zone) -> Attempt? {
   ticket = lobby.take_ticket(sender.connection, track)
 
   // Tell them now, and not after a wait that could only end in this refusal.
-  if not engine.has_room(sender.caseworker()) { return :refused(:holding) }
+  caseworker = sender.caseworker()
+  if engine.count_held(caseworker) >= caseworker.limit() { return :refused(:holding) }
 
   ticket.wait_for_turn()
   lobby.wait_for_sweep()  // A queue isn't empty if an abandoned request is on its way back.
