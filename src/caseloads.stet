@@ -4,6 +4,10 @@ must only panic explicitly
 import sorted { SortedMap }
 import ./request { Caseworker, ConnectionId, Name, Number }
 
+// A hold takes the most memory when it's the only one under a long name: the Hold, two copies of
+// the name, a Set, and entries here and in a roster, in blocks that may be half empty.
+pub const bytes_to_hold = 500
+
 pub type Caseloads {
   // These are kept apart, since each sweep copies them, and there's one for a connection at most.
   pub readonly unnamed: Map<ConnectionId, Number> = Map(),

@@ -6,15 +6,18 @@ import time { Date }
 import zone { Zone }
 import server/config
 import server/state_machine
+import ./caseloads
 import ./lobby { Lobby }
 import ./office { Listing, Refusal, Report }
 import ./queue
 import ./request { Caseworker, ConnectionId, Hold, Name, Number, Request, Sender, Track }
-import ./state { Command, Finding, Query, State, may_grow }
+import ./state { Command, Finding, Lengths, Query, State, may_grow }
 
 const mismatch = "a reply matches its call"
 
 const retry_interval = 1s
+
+const assured_holds = 1_000  // Full memory refuses no TAKE until this many requests are held.
 
 pub shared port Engine = state_machine.Machine<State, Command, Query, Request, Refusal, Finding>
 
@@ -37,7 +40,11 @@ pub fn run(folder: Path, serve: concurrent fn() fails error.Error) {
 // ## Calls
 
 pub fn execute(command: Command) -> Request {
-  if may_grow(command) and not has_room_to_grow() { fail error.unavailable("memory is full") }
+  lengths = Lobby.latest_lengths()
+  if needs_room(command, lengths.held) and not config.has_memory_for_growth(room_to_keep(lengths)) {
+    fail error.unavailable("memory is full")
+  }
+
   match call_all([:execute(command)])[0] {
     :answered(request) => request
     :refused(refusal) => fail refusal
@@ -46,9 +53,23 @@ pub fn execute(command: Command) -> Request {
   }
 }
 
-// Expediting takes memory too, and is never refused, so there has to be room for all that's queued.
-fn has_room_to_grow() -> Bool {
-  config.has_memory_for_growth(Lobby.total_queued() * queue.bytes_to_expedite)
+// Unnamed holds are as few as the connections, but nothing else limits the named ones.
+fn needs_room(command: Command, held: Int) -> Bool {
+  claim result == match command {
+    :enter(_) | :perfect(_, _) => true
+    :take_next(hold, _) => hold.caseworker is :named(_) and held >= 1_000
+    :expedite(_) | :finish(_, _) | :hand_back(_, _) | :release(_, _) => false
+  }
+
+  :take_next(hold, _) = command else return may_grow(command)
+  hold.caseworker is :named(_) and held >= assured_holds
+}
+
+// The memory that's owed to commands which are never refused. Each queued request may be expedited.
+// Each held one may get a place in a queue again, which takes no more, and then be expedited too.
+fn room_to_keep(lengths: Lengths) -> Int {
+  places = lengths.simple + lengths.complex + 2 * lengths.held
+  places * queue.bytes_to_expedite + max(assured_holds - lengths.held, 0) * caseloads.bytes_to_hold
 }
 
 // An abandoned request may belong ahead of all that are queued, so it has to go back first.

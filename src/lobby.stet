@@ -22,7 +22,7 @@ pub shared port Lobby = Room {
   end_sweep,
   retry_sweep,
   note_lengths,
-  total_queued,
+  latest_lengths,
   enter_doorway,
   leave_doorway,
   is_turn_of,
@@ -86,7 +86,7 @@ fn Room.note_lengths(edit self, lengths: Lengths) {
   for track in Track.all { @lineups.of(track).wake(@available(track)) }
 }
 
-fn Room.total_queued(self) -> Int { @lengths.simple + @lengths.complex }
+fn Room.latest_lengths(self) -> Lengths { @lengths }
 
 fn Room.enter_doorway(edit self, connection: ConnectionId, track: Track) {
   @lineups.of(track).enter_doorway(connection)

@@ -882,6 +882,34 @@ test "a caseworker who has been silent can still wait for hours, and is told why
   })
 }
 
+test "short memory refuses a named TAKE only while 1,000 requests are held, and nothing else new" {
+  with_server(() => {
+    for i in 0..100 {
+      lines =
+        "ENTER 2027-02-01 2027-02-01 1 0 Maps\nTAKE simple\n".repeat(if i == 0 { 8 } else { 10 })
+      expect not send("w{i}", "NAME w{i}\n{lines}SHOW 1").contains("ERR")
+      close("w{i}")
+    }
+
+    for _ in 0..4 { enter("2027-02-01") }
+    runtime.simulate_memory_shortage(true)
+    expect ask("guest", "TAKE simple") == "OK 999 simple standard held"
+    expect send("ann", "NAME ann") == "OK name=ann holds=-"
+    expect ask("ann", "TAKE simple") == "OK 1000 simple standard held"
+    expect ask("ann", "TAKE simple") == "ERR unavailable"
+    expect ask("boss", "HELD simple 999") == "OK count=1000 1000:ann:2027-03-01"
+
+    expect ask("stranger", "TAKE simple") == "OK 1001 simple standard held"
+    for number in [1, 2] {
+      expect ask("boss", "RELEASE {number} w0").ends_with(" queued")
+    }
+
+    expect ask("ann", "TAKE simple") == "OK 1 simple standard held"
+    runtime.simulate_memory_shortage(false)
+    expect ask("ann", "TAKE simple") == "OK 2 simple standard held"
+  })
+}
+
 test "of a FINISH and two RELEASEs that come at once, just one succeeds" {
   with_server(() => {
     for name in ["ann", "bo"] { sign_in(name, name) }

@@ -285,6 +285,8 @@ fn Office.find_held(self, caseworker: Caseworker, number: Number) -> Request {
 
 pub fn Office.length(self, track: Track) -> Size { @queue(track).length() }
 
+pub fn Office.total_held(self) -> Int { @held_simple.count() + @held_complex.count() }
+
 pub fn Office.report(self, track: Track) -> Report {
   claim result.length == @requests.values().count(request => request.is_queued_in(track))
 

@@ -16,8 +16,9 @@ import ./request { Caseworker, ConnectionId, Hold, Intake, Name, Number, Request
 
 pub type State { office: Office = Office(), commands_run: Int = 0 }
 
-// The queues' lengths. `commands_run` tells which of two readings is the later.
-pub data Lengths { simple: Size = 0, complex: Size = 0, commands_run: Int = 0 }
+// The queues' lengths, and how many requests are held. `commands_run` tells which of two readings
+// is the later.
+pub data Lengths { simple: Size = 0, complex: Size = 0, held: Int = 0, commands_run: Int = 0 }
 
 pub type Command =
   | enter(Intake)
@@ -143,6 +144,7 @@ pub fn State.look_up(self, query: Query) -> Finding {
     :lengths => result is :lengths(found)
       and found.simple == count_queued(@office, :simple)
       and found.complex == count_queued(@office, :complex)
+      and found.held == count_held(@office, :simple) + count_held(@office, :complex)
       and found.commands_run == @commands_run
   }
 
@@ -156,6 +158,7 @@ pub fn State.look_up(self, query: Query) -> Finding {
     :lengths => :lengths(Lengths {
       simple: @office.length(:simple),
       complex: @office.length(:complex),
+      held: @office.total_held(),
       commands_run: @commands_run,
     })
   }
@@ -244,4 +247,8 @@ spec fn is_held_by(request: Request, sender: Sender) -> Bool {
 
 spec fn count_queued(office: Office, track: Track) -> Int {
   office.requests.values().count(request => request.is_queued_in(track))
+}
+
+spec fn count_held(office: Office, track: Track) -> Int {
+  office.requests.values().count(request => request.is_held_in(track))
 }
