@@ -77,6 +77,14 @@ pub fn take_next(caseworker: Caseworker, track: Track, time_zone: Zone) -> Reque
   // It looks again for each try, since a holder may have left while this caseworker waited.
   claim before execute(_) { last Lobby.sweep_status() returned :done }
 
+  // It's taken for that caseworker, on the day that the clock gave last.
+  claim before execute(command) {
+    command is :take_next(hold, _)
+      and hold.caseworker == caseworker
+      and last today(_) returned day
+      and hold.taken == day
+  }
+
   lobby.wait_for_sweep()
   if caseworker is :unnamed(connection) { Lobby.note_taker(connection) }
   execute(:take_next(Hold { caseworker, taken: today(time_zone) }, track))

@@ -135,6 +135,40 @@ pub proof fn requests_decide_all(a: Office, b: Office) {
     queued_in_both(a, b, track, place)
     queued_in_both(b, a, track, place)
   }
+
+  prove every caseworker: Caseworker, number: Number {
+    a.caseloads.has(caseworker, number) == b.caseloads.has(caseworker, number)
+  } by {
+    held_by_in_both(a, b, caseworker, number)
+    held_by_in_both(b, a, caseworker, number)
+  }
+
+  prove every track: Track, number: Number {
+    a.roster(track).has(number) == b.roster(track).has(number)
+  } by {
+    listed_in_both(a, b, track, number)
+    listed_in_both(b, a, track, number)
+  }
+}
+
+proof fn held_by_in_both(a: Office, b: Office, caseworker: Caseworker, number: Number) {
+  require a.requests == b.requests
+  claim if a.caseloads.has(caseworker, number) { b.caseloads.has(caseworker, number) }
+
+  if a.caseloads.has(caseworker, number) {
+    prove a.requests.has(number)
+    prove b.requests[number] == a.requests[number]
+  }
+}
+
+proof fn listed_in_both(a: Office, b: Office, track: Track, number: Number) {
+  require a.requests == b.requests
+  claim if a.roster(track).has(number) { b.roster(track).has(number) }
+
+  if a.roster(track).has(number) {
+    prove a.requests.has(number)
+    prove b.requests[number] == a.requests[number]
+  }
 }
 
 proof fn queued_in_both(a: Office, b: Office, track: Track, place: Place) {
@@ -249,6 +283,12 @@ pub fn Office.take_next(edit self, hold: Hold, track: Track) -> Request {
 
   if not @has_room(hold.caseworker) { fail Refusal.holding }
   first = @queue(track).first() else fail Refusal.empty
+  prove every _, other in @requests {
+    if other.is_queued_in(track) and other.number != first.number {
+      goes_before(@requests[first.number], other)
+    }
+  }
+
   @store(Request { ..@requests[first.number], stage: :held(Box.of(hold)) })
 }
 
@@ -371,10 +411,17 @@ fn Office.hold_on(self, number: Number) -> Hold {
 
 // Puts back a request from a snapshot.
 pub fn Office.restore(edit self, request: Request) {
-  claim changed_only(old self, self, request)
+  proved require if request.holder() is some(caseworker) {
+    count_held_by(@requests, caseworker) < most_for(caseworker)
+  }
 
-  if request.holder() is some(caseworker) and not @has_room(caseworker) {
-    panic("in a snapshot, no caseworker holds more than they may")
+  claim changed_only(old self, self, request)
+  claim if not (old @requests).has(request.number) {
+    every caseworker: Caseworker {
+      count_held_by(@requests, caseworker)
+        == count_held_by(old @requests, caseworker)
+          + (if request.holder() == caseworker { 1 } else { 0 })
+    }
   }
 
   _ = @store(request)

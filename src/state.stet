@@ -67,7 +67,13 @@ pub State is state_machine.InRows {
   inline fn restore(edit self, row: Row) {
     match row {
       :commands_run(count) => @commands_run = count
-      :request(request) => @office.restore(request)
+      :request(request) => {
+        if request.holder() is some(caseworker) and not @office.has_room(caseworker) {
+          panic("in a snapshot, no caseworker holds more than they may")
+        }
+
+        @office.restore(request)
+      }
     }
   }
 }
@@ -146,6 +152,11 @@ pub fn State.look_up(self, query: Query) -> Finding {
       and found.complex == count_queued(@office, :complex)
       and found.held == count_held(@office, :simple) + count_held(@office, :complex)
       and found.commands_run == @commands_run
+  }
+
+  prove every connection: ConnectionId, number: Number {
+    (@office.caseloads.unnamed.get(connection) == number)
+      == @office.caseloads.has(:unnamed(connection), number)
   }
 
   match query {

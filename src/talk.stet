@@ -116,6 +116,19 @@ fn respond(
     }
   }
 
+  // A line takes, finishes and returns requests only for the caseworker who sent it.
+  claim before engine.execute(command) {
+    match command {
+      :take_next(hold, _) => hold.caseworker == (old sender).caseworker()
+      :finish(asker, _) | :hand_back(asker, _) => asker == old sender
+      :enter(_) | :perfect(_, _) | :expedite(_) | :release(_, _) => true
+    }
+  }
+
+  // A connection keeps the first name that it's given, and a refusal gives it none.
+  claim sender.connection == old sender.connection
+  claim if fails or old sender.name is not none { sender.name == old sender.name }
+
   match protocol.parse(line, today) {
     :enter(intake) => confirm(engine.execute(:enter(intake)))
     :perfect(number, date) => confirm(engine.execute(:perfect(number, date)))

@@ -21,17 +21,48 @@ pub fn through_rows(state: State) -> State {
     }
 
     invariant every i in 1..at { restored.office.requests.has(requests[i - 1].number) }
+    invariant every caseworker: Caseworker {
+      count_held_by(restored.office.requests, caseworker)
+        == count_among(requests[..max(at, 1) - 1], caseworker)
+    }
 
     prove if row is :request(request) { not restored.office.requests.has(request.number) }
     prove if row is :request(request) and request.holder() is some(caseworker) {
-      restored.office.has_room(caseworker)
+      count_held_by(restored.office.requests, caseworker) < most_for(caseworker)
+    } by {
+      one_of_theirs_is_left(requests, at - 1)
     }
 
     restored.restore(row)
+    proof if at > 0 { counts_one_more(requests, at - 1) }
   }
 
   proof office.requests_decide_all(restored.office, state.office)
   restored
+}
+
+spec fn count_among(requests: [Request], caseworker: Caseworker) -> Int {
+  requests.count(request => request.holder() == caseworker)
+}
+
+proof fn counts_one_more(requests: [Request], at: Int) {
+  require 0 <= at < requests.size
+  claim every caseworker: Caseworker {
+    count_among(requests[..at + 1], caseworker)
+      == count_among(requests[..at], caseworker)
+        + (if requests[at].holder() == caseworker { 1 } else { 0 })
+  }
+
+  prove requests[..at + 1] == requests[..at] + [requests[at]]
+}
+
+proof fn one_of_theirs_is_left(requests: [Request], at: Int) {
+  require 0 <= at < requests.size
+  claim if requests[at].holder() is some(caseworker) {
+    count_among(requests[..at], caseworker) < count_among(requests, caseworker)
+  }
+
+  prove requests == requests[..at] + [requests[at]] + requests[at + 1..]
 }
 
 fn rows_of(state: State) -> List<Row> {
