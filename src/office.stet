@@ -139,7 +139,7 @@ pub proof fn requests_decide_all(a: Office, b: Office) {
   prove every caseworker: Caseworker, number: Number {
     a.caseloads.has(caseworker, number) == b.caseloads.has(caseworker, number)
   } by {
-    held_by_in_both(a, b, caseworker, number)
+    held_by_in_both(a, b, caseworker, number)  // Neither has a hold that the other lacks.
     held_by_in_both(b, a, caseworker, number)
   }
 

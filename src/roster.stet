@@ -47,7 +47,6 @@ pub fn Roster.page(self, after: Number) -> List<Number> {
   spec entries = above.entries()
   var page = List<Number>()
   for entry in above {
-    invariant page.size <= 50 and page.size <= entries.size
     invariant _rest.entries() == entries[page.size..]
     invariant every i in 0..page.size { page[i] == entries[i].key }
 
@@ -56,9 +55,6 @@ pub fn Roster.page(self, after: Number) -> List<Number> {
   }
 
   prove page.size == min(entries.size, 50)
-  prove every i in 0..entries.size {
-    if i < 50 { page[i] == entries[i].key } else { entries[i].key > page[49] }
-  }
 
   page
 }

@@ -52,8 +52,6 @@ proof fn counts_one_more(requests: [Request], at: Int) {
       == count_among(requests[..at], caseworker)
         + (if requests[at].holder() == caseworker { 1 } else { 0 })
   }
-
-  prove requests[..at + 1] == requests[..at] + [requests[at]]
 }
 
 proof fn one_of_theirs_is_left(requests: [Request], at: Int) {
@@ -61,8 +59,6 @@ proof fn one_of_theirs_is_left(requests: [Request], at: Int) {
   claim if requests[at].holder() is some(caseworker) {
     count_among(requests[..at], caseworker) < count_among(requests, caseworker)
   }
-
-  prove requests == requests[..at] + [requests[at]] + requests[at + 1..]
 }
 
 fn rows_of(state: State) -> List<Row> {
