@@ -1,15 +1,15 @@
 # Multitrack caseworker queue
 
-A line-protocol server for a public records office. Clerks enter requests, caseworkers wait to take the next one from the simple or the complex track, and supervisors see how long each queue is. Expedited requests come first, then earlier perfected dates, then lower numbers. A request is simple if it has at most 100 pages and at most 1 office to consult.
+A line-protocol server for a public records office. Clerks enter requests, caseworkers wait to take the next one from the simple or the complex track, and supervisors see how long each queue is and who holds what. Expedited requests come first, then earlier perfected dates, then lower numbers. A request is simple if it has at most 100 pages and at most 1 office to consult.
 
 ## Running it
 
     stet build
     tmp/main --listen 127.0.0.1:9000 --data data
 
-The requests are saved in the folder that `--data` names. Today's date is the server's own, which `TZ` can change. There's no sign-in and no encryption, so listen only where just the office's staff can connect. Stop the server with SIGTERM before you replace it with another build.
+The requests are saved in the folder that `--data` names. Today's date is the server's own, which `TZ` can change. There's no sign-in and no encryption, so listen only where just the office's staff can connect. Stop the server with SIGTERM before you replace it with another build. If a build from before names was killed instead, start this one once with `DATA_NEW_RULES=1`. Those builds can't read what this one saves.
 
-All of the requests are kept in memory too. The server takes one connection for each megabyte that it may use, which is all of the machine's or the container's memory unless you set a limit such as `STET_MEMORY=2G`.
+All of the requests are kept in memory too. The server takes one connection for each megabyte that it may use, which is all of the machine's or the container's memory unless you set a limit such as `STET_MEMORY=2G`. It starts even on data that overfills that memory, as after the limit is lowered, but may then disconnect people, so give it more.
 
 ## The protocol
 
@@ -25,8 +25,12 @@ Each command is one line, and gets one line in reply. Here `>` marks what a clie
     OK 2 simple expedited queued received=2026-12-10 perfected=2026-12-15 pages=5 offices=0 subject=Flood maps
     > REPORT simple
     OK length=2 oldest=1 age_days=34
+    > NAME ann
+    OK name=ann holds=-
     > TAKE simple
-    OK 2 simple expedited held received=2026-12-10 perfected=2026-12-15 pages=5 offices=0 subject=Flood maps
+    OK 2 simple expedited held received=2026-12-10 perfected=2026-12-15 pages=5 offices=0 holder=ann taken=2027-01-07 subject=Flood maps
+    > HELD simple
+    OK count=1 2:ann:2027-01-07
     > FINISH 2
     OK 2 simple expedited finished received=2026-12-10 perfected=2026-12-15 pages=5 offices=0 subject=Flood maps
 
@@ -35,13 +39,20 @@ Each command is one line, and gets one line in reply. Here `>` marks what a clie
 | `ENTER received perfected pages offices subject` | Enters a request. Write `-` for `perfected` if the requester hasn't supplied everything yet |
 | `PERFECT number date` | Records when they did, which queues the request |
 | `EXPEDITE number` | Puts a request ahead of all that aren't expedited |
+| `NAME name` | Says who is on this connection, and lists their requests, as in `holds=2,3`. Send it again for the current list |
 | `TAKE track [seconds]` | Waits for the next request of `simple` or `complex`, and holds it. Without `seconds`, there's no time limit |
-| `FINISH number` | Finishes the request that this connection holds |
-| `RETURN number` | Puts that request back at its place in the queue |
+| `FINISH number` | Finishes a request that this caseworker holds |
+| `RETURN number` | Puts such a request back at its place in the queue |
 | `SHOW number` | Shows a request |
 | `REPORT track` | Gives the queue's length, and the number and age of its oldest request, or `-` if it's empty |
+| `HELD track [after]` | Counts the track's held requests, and lists the first 50 in number order as `number:name:taken`, leaving out numbers up to and including `after`. An unnamed holder is `-` |
+| `RELEASE number name` | Puts a request back at its place in the queue, if `name` holds it. Write `-` for an unnamed holder. The holder stays connected, and isn't told |
 
-A caseworker is one connection, and holds one request at a time. **If the connection ends or the server restarts, that request goes back to its place.** From when the server notices, nobody is given a later request ahead of it. Waiting caseworkers are served in the order that the server read their `TAKE`s.
+A name is 1 to 32 characters from `a`–`z`, digits, `.`, `_` and `-`, and begins with a letter. There's no password. All connections with the same name are one caseworker, who may hold ten requests over both tracks. **Those stay theirs until they're finished, returned or released,** whatever happens to a connection or the server. Meanwhile each shows its `holder`, and the day that it was `taken`.
+
+An unnamed caseworker is one connection, and holds one request at a time. **If the connection ends or the server restarts, that request goes back to its place.** From when the server notices, nobody is given a later request ahead of it.
+
+Waiting caseworkers, named or not, are served in the order that the server read their `TAKE`s. A wait ends with its connection.
 
 A refusal is `ERR` and a word. These change nothing, and leave the connection open:
 
@@ -55,9 +66,10 @@ A refusal is `ERR` and a word. These change nothing, and leave the connection op
 | `missing` | There's no such request |
 | `perfected`, `finished` | The request already is |
 | `empty` | No request came in the time that `TAKE` gave |
-| `holding` | This connection already holds a request |
-| `unheld` | This connection doesn't hold that request |
-| `unavailable` | The disk is full or failing, so try again later. Or the memory is too full for `ENTER` and `PERFECT`, which work again once the server is given more |
+| `holding` | For `TAKE`, this caseworker holds as many requests as they may. For `NAME`, this connection holds one without a name |
+| `named` | This connection has already given a different name |
+| `unheld` | This caseworker, or the one that `RELEASE` names, doesn't hold that request |
+| `unavailable` | The disk is full or failing, so try again later. Or the memory is too full for `ENTER` and `PERFECT`, or for a named `TAKE` while at least 1,000 requests are held. They work again once the server is given more |
 
 But `unknown` closes a connection that hasn't yet had an `OK`, and none of its later lines run, since it may be speaking another protocol.
 
@@ -65,30 +77,32 @@ Any connection is closed after `long` (the line is over 4,096 bytes), `busy` (th
 
 ## What's proved
 
-**The office's rules,** for every command and query on the saved state (src/state.stet, src/office.stet, src/queue.stet and src/request.stet). These proofs begin after a line has been parsed, and end before its reply is worded.
+**The office's rules,** for every command and query on the saved state (src/state.stet, src/office.stet, src/queue.stet, src/caseloads.stet, src/roster.stet and src/request.stet). These proofs begin after a line has been parsed, and end before its reply is worded.
 
-- Each command does what the table says, and changes no other request. It's refused exactly when it should be, with the right word from `early` to `unheld`, and then changes no request. The wait before `empty` is only tested.
-- A caseworker who holds nothing gets a request whenever their track has one queued, and it's ahead of every other there. The order has no ties.
-- A request has one holder at most, and never passes from one caseworker to another without going back to the queue. Only its holder can finish or return it, and a finished request stays finished.
-- A returned request is queued again with the track, priority, date and number that it had. No command removes a request, and a new one gets a higher number than all the others.
+- Each command that changes a request does what the table says, and changes no other. It's refused exactly when it should be, with the right word from `early` to `unheld`, and then changes no request. The wait before `empty` is only tested, and so are `NAME`'s refusals and the `holding` that comes before a wait.
+- No named caseworker holds more than ten requests, and no unnamed one more than one. A caseworker with fewer gets a request whenever their track has one queued, and it's ahead of every other there. The order has no ties.
+- A request has one holder at most, and never passes from one caseworker to another without going back to the queue. It keeps its holder and its `taken` date until that holder finishes or returns it, or it's released from them. Nobody else can finish or return it, not even a former holder, and a finished request stays finished.
+- A returned or released request is queued again with the track, priority, date and number that it had. No command removes a request, and a new one gets a higher number than all the others.
 - The track depends only on the pages and the offices, by the limits above, and never changes.
 - A request is never perfected before it was received, and is never queued, held or finished without a perfected date.
 - A report's length is the number of requests queued in that track, and none of them was perfected before the one that it calls oldest. Of those that share its date, it's the one that would be taken first.
-- The commands that are marked to be refused when memory is short are just those that add a request, or queue one for the first time. The refusal itself is only tested.
+- `NAME` lists just the requests that are held under that name, in order. `HELD` gives the true count, and the right 50 with their holders and dates.
+- The commands that are marked to be refused when memory is short are just those that add a request or queue one for the first time, and a named `TAKE` when the latest count of held requests is at least 1,000 (src/engine.stet). The refusal itself is only tested.
 
 **Lines and dates** (src/talk.stet and src/protocol.stet).
 
-- No line records a date that's before 1900, or after the day that the server takes to be today. Working out that day is only tested, and so is that the dates in between are accepted.
+- No line records a received or perfected date that's before 1900, or after the day that the server takes to be today. A `taken` date is that day, as the server last read it before the try to take. Working out the day is only tested, and so is that the dates in between are accepted.
+- A line takes, finishes and returns requests only for the caseworker who sent it. No line changes a name that a connection has given, and a refused line gives it none.
 - A line that can't be parsed is refused with the parser's reason, and neither reads nor changes any request. Which lines those are is only tested.
 - Once a connection has had an `OK`, no reply to a line closes it, except for a change that's `unconfirmed`. That leaves out `long`, `stopping`, timeouts and running out of memory. Closing a connection that has had no `OK` is only tested.
 
-**Snapshots** (src/proofs/snapshot.stet). Restoring a snapshot's rows in order gives back the same requests, holders, queues and next number. Each row and each logged command reads back from its bytes as it was written. Getting those bytes to the disk and back is server/state_machine's job, which is only tested here.
+**Snapshots** (src/proofs/snapshot.stet). Restoring a snapshot's rows in order gives back the same requests, holders, caseloads, queues and next number. Each row and each logged command reads back from its bytes as it was written. Getting those bytes to the disk and back is server/state_machine's job, which is only tested here.
 
 **Abandoned requests** (src/lobby.stet, src/engine.stet, src/talk.stet and src/main.stet). A *sweep* returns them to their queues. Each of these steps is proved by itself. That together they let no later request go ahead, however connections and sweeps overlap, is only tested. So is that a sweep ever succeeds.
 
-- A sweep is owed at a start, and whenever the server notes that someone has left who tried to take a request. It stays owed until one that began after that has succeeded.
+- A sweep is owed at a start, and whenever the server notes that someone has left who tried to take a request without a name. It stays owed until one that began after that has succeeded.
 - Before each try to take a request, the server looks, and goes on only if no sweep is owed.
-- A sweep succeeds only if it has handed back each request whose holder it found gone, with no failure to save. It hands back no other, and a caseworker never counts as gone because someone else left.
+- A sweep succeeds only if it has handed back each request whose unnamed holder it found gone, with no failure to save. It hands back no other, so never a named caseworker's, and a caseworker never counts as gone because someone else left.
 - The server tries a sweep before it listens.
 - The queue lengths that wake the waiting caseworkers are never replaced by earlier ones.
 
@@ -97,16 +111,17 @@ Any connection is closed after `long` (the line is over 4,096 bytes), `busy` (th
 Everything else:
 
 - The rest of parsing lines, turning each into its command, wording replies, and the age in days.
-- Waiting, its order and its timeouts.
+- Waiting, its order and its timeouts, and when a silent client is disconnected.
 - Giving each connection its own identity, and noticing that it has ended.
-- That confirmed changes survive a crash, a power failure or a bad disk, even during a snapshot.
-- That full memory disconnects nobody who sends one line at a time, and that enough room is kept for `EXPEDITE`.
+- That confirmed changes, such as a named caseworker's holds, survive a crash, a power failure or a bad disk, even during a snapshot.
+- That an older build's data opens.
+- That full memory disconnects nobody who sends one line at a time, and that enough room is kept for `EXPEDITE`, `RETURN`, `RELEASE` and the first 1,000 holds.
 - `ERR unavailable`, `unconfirmed`, `busy`, `long` and `stopping`.
 
 The tests compare both the saved state and the whole server with a plain model of the office. They also use scripted clients, simulated faults, and the built server with 200 clients at once, with its memory and its connections full, and with each kind of command sent in bulk on full memory.
 
 ## What's checked at run time
 
-A snapshot that's read from the disk is refused if a request in it has its dates in the wrong order, or if a caseworker holds two. The server also checks that each of the engine's replies is the kind that it asked for.
+A snapshot that's read from the disk is refused if a request in it has its dates in the wrong order, or if a caseworker holds more than they may. The server also checks that each of the engine's replies is the kind that it asked for.
 
-If a holder's machine silently dies, their request stays held until TCP keepalive ends the connection, after about three minutes. No test covers that.
+If an unnamed holder's machine silently dies, their request stays held until TCP keepalive ends the connection, after about three minutes. No test covers that.
