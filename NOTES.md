@@ -1,13 +1,12 @@
 # Notes
 
 ## Open questions
-- **Can a clerk correct a mistake?** SPEC.md has no corrections, so dates and estimates can't be changed, a request can't be withdrawn, and expediting can't be undone. So a request whose year is mistyped as 1926 goes ahead of the others, and is reported as the oldest until it's taken.
-- **Should a second `RELEASE number -` be harmless too?** Here `-` fits any unnamed holder, as the ticket has it, so the second takes the request from the next caseworker if they're unnamed as well.
+- **Should a correction that puts a request's dates in the wrong order be refused?** The ticket on `CORRECT` lists no such refusal, but SPEC.md and rule 5 forbid those dates. So it gets `ERR early`, and a clerk who mistyped both dates may have to correct the other one first.
 
 ## Rules that must always hold
 1. Nobody jumps the queue. A caseworker gets the first request of the track that they named: expedited ones first, then the earliest perfected date, then the lowest number.
 2. Two caseworkers never hold the same request, and a finished request is never handed out again.
-3. A request that isn't finished goes back to the place that it had in its queue. Once the server knows that its unnamed holder has gone, no later request is handed out ahead of it.
+3. A request that isn't finished goes back to the place that it had in its queue, or to its corrected place. Once the server knows that its unnamed holder has gone, no later request is handed out ahead of it.
 4. A request's track depends only on its estimated pages and its offices to consult.
 5. A request is never perfected before it was received, and isn't queued until it's perfected.
 6. Nothing that the server has confirmed is lost, even in a crash.
@@ -17,11 +16,16 @@
 10. Full memory may get a command refused, but never disconnects a client that sends one line at a time.
 11. A request that's taken under a name stays with that caseworker until they finish it, they return it or it's released, whatever happens to their connection or the server.
 12. No named caseworker holds more than ten requests, over both tracks together, and no unnamed one holds more than one.
-13. A released request goes back to the place that it had, and its former holder can't finish it unless they take it again.
+13. A released request goes back to the place that it had, or to its corrected place, and its former holder can't finish it unless they take it again.
+14. A corrected request has just the place in its queue that it would have had if the right date had been typed at first.
+15. A correction changes that one date and nothing else. The request keeps its number, its track, its priority and its holder.
 
 ## Other rules
 - The track limits are 100 pages and 1 office.
 - Anyone who can connect may send any command, since the server runs on the office's own network.
+- Only a request's received and perfected dates can be corrected. Estimates and subjects can't be changed, a request can't be withdrawn, and expediting can't be undone.
+- A correction that gives the date that the request already has is harmless.
+- A held request's perfected date may be corrected to after the day that it was taken.
 - A report leaves out requests that are incomplete, held or finished. The age is in calendar days since the perfected date. It's negative if the server's clock has been set back before that date.
 - If a track's oldest requests share a date, the report names the one that would be taken first.
 - A request can be expedited at any time until it's finished, and doing so twice is harmless. If it's held, its caseworker keeps it, and it's expedited if it goes back.
@@ -34,8 +38,8 @@
 - A malformed name gets `ERR syntax`, even where it would have got `named`, `holding` or `missing`.
 - A request needs a subject, which is UTF-8 with no control characters, and no marks that change the direction of text. Each run of spaces, tabs, carriage returns or form feeds in it becomes one space.
 - Commands are in capitals. A line isn't a command if it's blank, or if its first word is anything else, even bytes that aren't UTF-8. A command with such bytes in an argument gets `ERR syntax`.
-- A line's arguments are checked from left to right, so where both dates are bad, the received date decides. `past` and `future` come before `early`, `missing` and `perfected`.
-- A request that was saved with a date before 1900 keeps its dates and its place.
+- A line's arguments are checked from left to right, so where both dates are bad, the received date decides. `past` and `future` come before `missing`, `perfected`, `finished` and `incomplete`, and `early` comes last.
+- A request that was saved with a date before 1900 keeps its dates and its place until it's corrected.
 - Sending the same `ENTER` twice makes two requests.
 - Finished requests are kept for good, so `SHOW` still finds them, and full memory is cured by giving the server more.
 - When memory is nearly full, `ENTER` and `PERFECT` are refused, even where they would have got `early`, `missing` or `perfected`, and a named `TAKE` is refused if at least 1,000 requests are held. The other commands go on. A client that has sent thousands of lines ahead of its replies may then be disconnected.
