@@ -58,7 +58,7 @@ fn needs_room(command: Command, held: Int) -> Bool {
   claim result == match command {
     :enter(_) | :perfect(_, _) => true
     :take_next(hold, _) => hold.caseworker is :named(_) and held >= 1_000
-    :expedite(_) | :finish(_, _) | :hand_back(_, _) | :release(_, _) => false
+    :expedite(_) | :finish(_, _) | :hand_back(_, _) | :release(_, _) | :correct(_, _, _) => false
   }
 
   :take_next(hold, _) = command else return may_grow(command)

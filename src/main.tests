@@ -1009,6 +1009,95 @@ test "a caseload outlasts its connection and a crash, and a supervisor sees and 
   })
 }
 
+// ## Corrections
+
+test "a clerk corrects the dates of queued, held and incomplete requests, and that outlasts a crash" {
+  with_server(() => {
+    move_clock(24h * -53)  // It's now 2027-01-07.
+    for intake in [
+      "2026-11-02 2026-11-05 40 1 Harbor permits",
+      "2016-12-01 2016-12-04 5 0 Flood maps",
+      "2026-11-20 2026-12-18 10 0 Bus contracts",
+      "2026-12-10 - 8 0 Park leases",
+    ] {
+      expect ask("clerk", "ENTER {intake}").starts_with("OK ")
+    }
+
+    expect send("clerk", "REPORT simple") == "OK length=3 oldest=2 age_days=3686"
+    expect send("clerk", "CORRECT 2 perfected 2026-12-04")
+      == "OK 2 simple standard queued received=2016-12-01 perfected=2026-12-04 pages=5 offices=0 subject=Flood maps"
+    for _ in 0..2 {
+      expect send("clerk", "CORRECT 2 received 2026-12-01")
+        == "OK 2 simple standard queued received=2026-12-01 perfected=2026-12-04 pages=5 offices=0 subject=Flood maps"
+    }
+
+    expect send("clerk", "REPORT simple") == "OK length=3 oldest=1 age_days=63"
+
+    expect send("clerk", "CORRECT 3 perfected 2026-11-28")
+      == "OK 3 simple standard queued received=2026-11-20 perfected=2026-11-28 pages=10 offices=0 subject=Bus contracts"
+    sign_in("ann", "ann")
+    for number in [1, 3] {
+      expect ask("ann", "TAKE simple") == "OK {number} simple standard held"
+    }
+
+    expect send("clerk", "CORRECT 3 perfected 2026-12-04")
+      == "OK 3 simple standard held received=2026-11-20 perfected=2026-12-04 pages=10 offices=0 holder=ann taken=2027-01-07 subject=Bus contracts"
+    expect ask("ann", "RETURN 3") == "OK 3 simple standard queued"
+    expect ask("ann", "TAKE simple") == "OK 2 simple standard held"
+
+    expect send("clerk", "CORRECT 4 received 2026-12-09")
+      == "OK 4 simple standard incomplete received=2026-12-09 perfected=- pages=8 offices=0 subject=Park leases"
+    expect send("clerk", "CORRECT 4 perfected 2026-12-15") == "ERR incomplete"
+    expect send("clerk", "REPORT simple") == "OK length=1 oldest=3 age_days=34"
+
+    expect ask("ann", "FINISH 1") == "OK 1 simple standard finished"
+    for (arguments, refusal) in [
+      ("1 received 2026-11-01", "finished"),
+      ("9 received 2026-11-01", "missing"),
+      ("3 perfected 2027-01-08", "future"),
+      ("9 received 1899-12-31", "past"),
+      ("3 perfected -", "syntax"),
+      ("3 pages 20", "syntax"),
+      ("3 received", "syntax"),
+    ] {
+      reply = write_bytes("clerk", "CORRECT {arguments}\n", 1s)
+      expect reply.bytes() == "ERR {refusal}\n" and not reply.is_closed()
+    }
+
+    expect ask("clerk", "PERFECT 4 2026-12-15") == "OK 4 simple standard queued"
+    expect ask("clerk", "EXPEDITE 4") == "OK 4 simple expedited queued"
+    leases = "OK 4 simple expedited queued received=2026-12-09 perfected=2026-12-20 pages=8 offices=0 subject=Park leases"
+    expect send("clerk", "CORRECT 4 perfected 2026-12-20") == leases
+
+    kill()
+    start([])
+    expect send("bo", "SHOW 4") == leases
+    expect send("bo", "REPORT simple") == "OK length=2 oldest=3 age_days=34"
+    sign_in("bo", "bo")
+    expect ask("bo", "TAKE simple") == "OK 4 simple expedited held"
+    expect ask("bo", "TAKE simple") == "OK 3 simple standard held"
+  })
+}
+
+test "no correction leaves a request perfected before it was received" {
+  with_server(() => {
+    expect ask("clerk", "ENTER 2027-02-10 2027-02-12 1 0 Maps") == "OK 1 simple standard queued"
+    if each(true, false) {
+      expect ask("ann", "TAKE simple") == "OK 1 simple standard held"
+    }
+
+    before = send("clerk", "SHOW 1")
+    for arguments in ["received 2027-02-13", "perfected 2027-02-09"] {
+      reply = write_bytes("clerk", "CORRECT 1 {arguments}\n", 1s)
+      expect reply.bytes() == "ERR early\n" and not reply.is_closed()
+      expect send("clerk", "SHOW 1") == before
+    }
+
+    (field, date) = each(("received", "2027-02-12"), ("perfected", "2027-02-10"))
+    expect send("clerk", "CORRECT 1 {field} {date}").contains(" received={date} perfected={date} ")
+  })
+}
+
 // ## The order of the line
 
 type Event = ask | ask_and_leave | enter | holder_leaves | pause

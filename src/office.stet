@@ -4,18 +4,19 @@ must only panic explicitly
 import time { Date }
 import ./caseloads { Caseloads }
 import ./queue { Place, Queue }
-import ./request { Caseworker, Hold, Intake, Name, Number, Request, Track }
+import ./request { Caseworker, DateField, Hold, Intake, Name, Number, Request, Track }
 import ./roster { Roster }
 
 pub type Refusal =
-  | missing    // There's no request with that number.
-  | early      // The request would be perfected before it was received.
-  | perfected  // The request has been perfected already.
-  | finished   // The request has been finished.
-  | empty      // The track's queue is empty.
-  | holding    // The caseworker already holds as many requests as they may.
-  | named      // The connection has already given another name.
-  | unheld     // The caseworker doesn't hold that request.
+  | missing     // There's no request with that number.
+  | early       // The request would be perfected before it was received.
+  | perfected   // The request has been perfected already.
+  | incomplete  // The request has no perfected date yet.
+  | finished    // The request has been finished.
+  | empty       // The track's queue is empty.
+  | holding     // The caseworker already holds as many requests as they may.
+  | named       // The connection has already given another name.
+  | unheld      // The caseworker doesn't hold that request.
 
 pub data Report { length: Size, oldest: Place? }
 
@@ -85,11 +86,18 @@ pub type Office {
     }
   }
 
-// A request never changes track, loses its date or its priority, passes straight from one
+  // Only a correction changes a date that's been recorded.
+  claim every pub method except [restore, correct] {
+    every number, was in old @requests {
+      @requests.get(number) is some(now) and keeps_dates(was, now)
+    }
+  }
+
+// A request never changes track, loses its perfected date or its priority, passes straight from one
 // caseworker to another, is finished without being held, or comes back once it's finished.
 pub spec fn is_unharmed(was: Request, now: Request) -> Bool {
   now.track() == was.track()
-    and (was.perfected is none or now.perfected == was.perfected)
+    and (was.perfected is none or now.perfected is not none)
     and (now.is_expedited or not was.is_expedited)
     and match now.stage {
       :incomplete => was.stage is :incomplete
@@ -97,6 +105,10 @@ pub spec fn is_unharmed(was: Request, now: Request) -> Bool {
       :held(_) => was.stage is :queued or was.stage == now.stage
       :finished => was.stage is :held(_) | :finished
     }
+}
+
+pub spec fn keeps_dates(was: Request, now: Request) -> Bool {
+  now.received == was.received and (was.perfected is none or now.perfected == was.perfected)
 }
 
 pub spec fn count_held_by(requests: Map<Number, Request>, caseworker: Caseworker) -> Int {
@@ -244,6 +256,45 @@ pub fn Office.expedite(edit self, number: Number) -> Request {
   request = @find(number)
   if request.stage is :finished { fail Refusal.finished }
   @store(Request { ..request, is_expedited: true })
+}
+
+// Replaces a mistyped date. The request keeps its stage, so a held one stays with its holder.
+pub fn Office.correct(edit self, number: Number, field: DateField, date: Date) -> Request {
+  claim succeeds
+    == ((old @requests).get(number) is some(was) and was.stage is not :finished and match field {
+      :received => if was.perfected is some(perfected) { date <= perfected }
+      :perfected => was.perfected is not none and date >= was.received
+    })
+
+  claim if fails { identical(self, old self) }
+  claim if succeeds {
+    is_corrected((old @requests)[number], field, date, result)
+      and changed_only(old self, self, result)
+  }
+
+  request = @find(number)
+  if request.stage is :finished { fail Refusal.finished }
+  match field {
+    :received => {
+      if request.perfected is some(perfected) and perfected < date { fail Refusal.early }
+      @store(Request { ..request, received: date })
+    }
+    :perfected => {
+      if request.perfected is none { fail Refusal.incomplete }
+      if date < request.received { fail Refusal.early }
+      @store(Request { ..request, perfected: date })
+    }
+  }
+}
+
+// Whether `now` has that date in that field, and is otherwise just as it was.
+pub spec fn is_corrected(was: Request, field: DateField, date: Date, now: Request) -> Bool {
+  now.received == (if field is :received { date } else { was.received })
+    and now.perfected == (if field is :perfected { date } else { was.perfected })
+    and (now.number, now.pages, now.offices) == (was.number, was.pages, was.offices)
+    and now.subject == was.subject
+    and now.is_expedited == was.is_expedited
+    and now.stage == was.stage
 }
 
 // ## Caseworkers

@@ -3,13 +3,14 @@ must only panic explicitly
 
 import time { Date }
 import ./office { Listing, Report }
-import ./request { Count, Intake, Name, Number, Request, Stage, Subject, Track }
+import ./request { Count, DateField, Intake, Name, Number, Request, Stage, Subject, Track }
 
 const earliest_date = Date { year: 1900, month: 1, day: 1 }
 
 pub type Message =
   | enter(Intake)
   | perfect(Number, Date)
+  | correct(Number, DateField, Date)
   | expedite(Number)
   | give_name(Name)
   | take_next(Track, timeout: Duration)
@@ -35,6 +36,10 @@ pub fn parse(line: [u8], today: Date) -> Message fails BadLine {
     "PERFECT" => {
       [number, date] = arguments else fail BadLine.syntax
       :perfect(parse_number(number), parse_date(date, today))
+    }
+    "CORRECT" => {
+      [number, field, date] = arguments else fail BadLine.syntax
+      :correct(parse_number(number), parse_field(field), parse_date(date, today))
     }
     "EXPEDITE" => :expedite(parse_number(only(arguments)))
     "NAME" => :give_name(parse_name(only(arguments)))
@@ -90,6 +95,10 @@ fn parse_date(word: [u8], today: Date) -> Date {
   if date > today { fail BadLine.future }
   if date < earliest_date { fail BadLine.past }
   date
+}
+
+fn parse_field(word: [u8]) -> DateField {
+  DateField.from_name(word.utf8_lossy()) else fail BadLine.syntax
 }
 
 fn parse_name(word: [u8]) -> Name { Name.of(word.utf8_lossy()) else fail BadLine.syntax }

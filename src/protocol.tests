@@ -22,6 +22,12 @@ test "a malformed argument is a syntax error" {
     "EXPEDITE x",
     "PERFECT 1",
     "PERFECT 1 -",
+    "CORRECT 1 2027-02-01",
+    "CORRECT x received 2027-02-01",
+    "CORRECT 1 received -",
+    "CORRECT 1 RECEIVED 2027-02-01",
+    "CORRECT 1 taken 2072-02-01",
+    "CORRECT 1 received 2027-02-01 2027-02-02",
     "SHOW 99999999999999999999",
     "ENTER 2027-02-01 - 1 0",
     "ENTER 2027-02-30 - 1 0 Maps",
@@ -81,6 +87,10 @@ test "a date may be in 1900, but no earlier, and the first bad date decides" {
   ]
   for (first, first_fault) in dates {
     expect fault_in("PERFECT 1 {first}") == first_fault
+    for field in ["received", "perfected"] {
+      expect fault_in("CORRECT 1 {field} {first}") == first_fault
+    }
+
     expect fault_in("ENTER {first} - 1 0 Maps") == first_fault
     for (second, second_fault) in dates {
       expect fault_in("ENTER {first} {second} 1 0 Maps") == (first_fault else second_fault)

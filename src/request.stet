@@ -50,6 +50,9 @@ pub Hold is Bytes {
 // A Hold is boxed so that it takes no room in the many requests that aren't held.
 pub type Stage = incomplete | queued | held(Box<Hold>) | finished
 
+// The dates that a clerk can correct.
+pub type DateField = received | perfected
+
 // What a clerk supplies to enter a request.
 pub data Intake { received: Date, perfected: Date?, pages: Count, offices: Count, subject: Subject }
 

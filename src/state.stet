@@ -9,10 +9,12 @@ import bytes { Bytes }
 import time { Date }
 import server/state_machine
 import ./office {
-  Listing, Office, Refusal, Report, changed_only, count_held_by, goes_before, is_held_under,
-  is_unharmed, most_for,
+  Listing, Office, Refusal, Report, changed_only, count_held_by, goes_before, is_corrected,
+  is_held_under, is_unharmed, keeps_dates, most_for,
 }
-import ./request { Caseworker, ConnectionId, Hold, Intake, Name, Number, Request, Sender, Track }
+import ./request {
+  Caseworker, ConnectionId, DateField, Hold, Intake, Name, Number, Request, Sender, Track,
+}
 
 pub type State { office: Office = Office(), commands_run: Int = 0 }
 
@@ -28,6 +30,7 @@ pub type Command =
   | finish(Sender, Number)
   | hand_back(Sender, Number)
   | release(Number, Name?)
+  | correct(Number, DateField, Date)
 
 pub Command is Bytes { is_saved = true }
 
@@ -96,6 +99,12 @@ pub fn State.execute(edit self, command: Command) -> Request fails Refusal {
     @office.requests.get(number) is some(now) and is_unharmed(was, now)
   }
 
+  // A date that's been recorded changes only by a correction to that request.
+  claim every number, was in old @office.requests {
+    keeps_dates(was, @office.requests[number])
+      or (command is :correct(asked, _, _) and asked == number)
+  }
+
   // A request stays with its holder until they finish or return it, or it's released from them.
   claim every number, was in old @office.requests {
     if was.stage is :held(_) and @office.requests[number].stage != was.stage {
@@ -126,6 +135,7 @@ pub fn State.execute(edit self, command: Command) -> Request fails Refusal {
     :finish(sender, number) => @office.finish(sender.caseworker(), number)
     :hand_back(sender, number) => @office.hand_back(sender.caseworker(), number)
     :release(number, name) => @office.release(number, name)
+    :correct(number, field, date) => @office.correct(number, field, date)
   }
 }
 
@@ -206,6 +216,20 @@ spec fn refusal_of(office: Office, command: Command) -> Refusal? {
       was = office.requests.get(number) else return :missing
       if is_held_under(was, name) { none } else { :unheld }
     }
+    :correct(number, field, date) => {
+      was = office.requests.get(number) else return :missing
+      if was.stage is :finished { return :finished }
+      if was.stage is :incomplete {
+        return if field is :perfected { :incomplete } else { none }
+      }
+
+      is_early = match field {
+        :received => was.perfected is some(perfected) and perfected < date
+        :perfected => date < was.received
+      }
+
+      if is_early { :early } else { none }
+    }
   }
 }
 
@@ -235,6 +259,7 @@ spec fn is_outcome(office: Office, command: Command, now: Request) -> Bool {
       was.stage is :held(_) and now == Request { ..was, stage: :finished } and now.number == number
     :hand_back(_, number) | :release(number, _) =>
       was.stage is :held(_) and now == Request { ..was, stage: :queued } and now.number == number
+    :correct(number, field, date) => is_corrected(was, field, date, now) and now.number == number
   }
 }
 

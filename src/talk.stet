@@ -111,7 +111,7 @@ fn respond(
     match command {
       :enter(intake) => is_credible(intake.received, today)
         and if intake.perfected is some(date) { is_credible(date, today) }
-      :perfect(_, date) => is_credible(date, today)
+      :perfect(_, date) | :correct(_, _, date) => is_credible(date, today)
       :expedite(_) | :take_next(_, _) | :finish(_, _) | :hand_back(_, _) | :release(_, _) => true
     }
   }
@@ -121,7 +121,7 @@ fn respond(
     match command {
       :take_next(hold, _) => hold.caseworker == (old sender).caseworker()
       :finish(asker, _) | :hand_back(asker, _) => asker == old sender
-      :enter(_) | :perfect(_, _) | :expedite(_) | :release(_, _) => true
+      :enter(_) | :perfect(_, _) | :correct(_, _, _) | :expedite(_) | :release(_, _) => true
     }
   }
 
@@ -132,6 +132,7 @@ fn respond(
   match protocol.parse(line, today) {
     :enter(intake) => confirm(engine.execute(:enter(intake)))
     :perfect(number, date) => confirm(engine.execute(:perfect(number, date)))
+    :correct(number, field, date) => confirm(engine.execute(:correct(number, field, date)))
     :expedite(number) => confirm(engine.execute(:expedite(number)))
     :give_name(name) => {
       reply = give_name(edit sender, name)
