@@ -1253,6 +1253,8 @@ fn Floor.send(edit self, step: Step) {
   } else if step is :take_next(worker, track) and not @model.is_full(worker) {
     expect reply == ""
     @line.push((worker, track))
+  } else if step is :correct_received(number, _) | :correct_perfected(number, _) {
+    expect reply == refusal_to_correct(@model.files.get(number - 1))
   } else {
     expect reply is "ERR missing" | "ERR early" | "ERR perfected" | "ERR finished" | "ERR holding"
       | "ERR unheld"
@@ -1289,6 +1291,8 @@ fn line_for(step: Step) -> (Worker?, Text) {
       (none, "ENTER 2027-02-0{received} {date} {pages} {offices} Maps")
     }
     :perfect(number, day) => (none, "PERFECT {number} 2027-02-0{day}")
+    :correct_received(number, day) => (none, "CORRECT {number} received 2027-02-0{day}")
+    :correct_perfected(number, day) => (none, "CORRECT {number} perfected 2027-02-0{day}")
     :expedite(number) => (none, "EXPEDITE {number}")
     :give_name(worker, alias) => (worker, "NAME {alias.name}")
     :take_next(worker, track) => (worker, "TAKE {track.name}")
@@ -1321,6 +1325,12 @@ fn answer_to_name(model: Model, worker: Worker, asked: Alias) -> Text {
   if alias != asked { return "ERR named" }
   holds = model.caseload(worker).map(number => "{number}").join(",")
   "OK name={alias.name} holds={if holds.is_empty() { "-" } else { holds }}"
+}
+
+fn refusal_to_correct(found: File?) -> Text {
+  file = found else return "ERR missing"
+  if file.is_finished { return "ERR finished" }
+  if file.perfected is none { "ERR incomplete" } else { "ERR early" }
 }
 
 fn listing_of(held: [File]) -> Text {

@@ -13,6 +13,8 @@ pub type Holder = worker(Worker) | alias(Alias)
 pub type Step =
   | enter(received: Day, perfected: Day?, is_long: Bool, has_many_offices: Bool)
   | perfect(Few, Day)
+  | correct_received(Few, Day)
+  | correct_perfected(Few, Day)
   | expedite(Few)
   | give_name(Worker, Alias)
   | take_next(Worker, Track)
@@ -82,6 +84,18 @@ pub fn Model.apply(edit self, step: Step) -> Int? {
     :perfect(number, day) => {
       edit file = @files.get(number - 1) else return none
       if file.perfected is not none or day < file.received { return none }
+      file.perfected = day
+      number
+    }
+    :correct_received(number, day) => {
+      edit file = @files.get(number - 1) else return none
+      if file.is_finished or day > (file.perfected else day) { return none }
+      file.received = day
+      number
+    }
+    :correct_perfected(number, day) => {
+      edit file = @files.get(number - 1) else return none
+      if file.is_finished or file.perfected is none or day < file.received { return none }
       file.perfected = day
       number
     }

@@ -25,6 +25,8 @@ fn apply(edit state: State, model: Model, step: Step) -> Int? {
       subject: "Maps",
     })
     :perfect(number, day) => :perfect(number, date(day))
+    :correct_received(number, day) => :correct(number, :received, date(day))
+    :correct_perfected(number, day) => :correct(number, :perfected, date(day))
     :expedite(number) => :expedite(number)
     :take_next(worker, track) =>
       :take_next(Hold { caseworker: sender(model, worker).caseworker(), taken: date(3) }, track)
@@ -61,6 +63,12 @@ test "the state agrees with a plain list of files" (steps: [Step; 60], is_busy: 
   var state = State(), model = Model {}
   for step in (if is_busy { head_start() } else { [] }) + steps {
     expect apply(edit state, model, step) == model.apply(step)
+    for file in model.files {
+      request = state.office.requests[file.number]
+      expect request.received == date(file.received)
+      expect request.perfected == file.perfected.map(day => date(day))
+    }
+
     for worker, alias in model.aliases {
       expect state.office.caseloads.of(name_of(alias)).map(number => Int(number))
         == model.caseload(worker)
