@@ -43,7 +43,7 @@
 - Sending the same `ENTER` twice makes two requests.
 - Finished requests are kept for good, so `SHOW` still finds them, and full memory is cured by giving the server more.
 - When memory is nearly full, `ENTER` and `PERFECT` are refused, even where they would have got `early`, `missing` or `perfected`, and a named `TAKE` is refused if at least 1,000 requests are held. The other commands go on. A client that has sent thousands of lines ahead of its replies may then be disconnected.
-- Memory counts as full once there's only room left to hold 1,000 requests, to return all that's held and to expedite all that's queued or held. It holds about 2,500 short queued requests for each megabyte.
+- Memory counts as full once there's only room left to hold 1,000 requests, to return all that's held and to expedite or correct all that's queued or held. It holds about 2,500 short queued requests for each megabyte.
 - The server starts even on data that overfills its memory. Room is kept as requests come in, so rule 10 can then fail until it's given more.
 - On a slow disk, a `TAKE` can last longer than its seconds.
 - Lines that are sent behind a `TAKE` run after its wait ends. A client that closes its sending side counts as gone.

@@ -65,11 +65,11 @@ fn needs_room(command: Command, held: Int) -> Bool {
   hold.caseworker is :named(_) and held >= assured_holds
 }
 
-// The memory that's owed to commands which are never refused. Each queued request may be expedited.
-// Each held one may get a place in a queue again, which takes no more, and then be expedited too.
+// The memory that's owed to commands which are never refused. Each queued request may be moved, by
+// EXPEDITE or CORRECT. Each held one may get a place again, which takes no more, and then move too.
 fn room_to_keep(lengths: Lengths) -> Int {
   places = lengths.simple + lengths.complex + 2 * lengths.held
-  places * queue.bytes_to_expedite + max(assured_holds - lengths.held, 0) * caseloads.bytes_to_hold
+  places * queue.bytes_to_move + max(assured_holds - lengths.held, 0) * caseloads.bytes_to_hold
 }
 
 // An abandoned request may belong ahead of all that are queued, so it has to go back first.

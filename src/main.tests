@@ -570,6 +570,8 @@ test "short memory refuses ENTER and PERFECT until there's more, and the other c
     expect ask("clerk", "ENTER 2027-02-01 - 1 0 Emails") == "ERR unavailable"
     expect ask("clerk", "PERFECT 2 2027-02-02") == "ERR unavailable"
     expect ask("clerk", "SHOW 2") == "OK 2 simple standard incomplete"
+    expect ask("clerk", "CORRECT 2 received 2027-01-31") == "OK 2 simple standard incomplete"
+    expect ask("clerk", "CORRECT 1 perfected 2027-02-02") == "OK 1 simple standard queued"
     expect ask("clerk", "EXPEDITE 1") == "OK 1 simple expedited queued"
     expect ask("ann", "TAKE simple") == "OK 1 simple expedited held"
     expect ask("ann", "RETURN 1") == "OK 1 simple expedited queued"

@@ -255,6 +255,7 @@ pub fn Office.expedite(edit self, number: Number) -> Request {
 
   request = @find(number)
   if request.stage is :finished { fail Refusal.finished }
+  @queue(request.track()).note_move()
   @store(Request { ..request, is_expedited: true })
 }
 
@@ -282,6 +283,7 @@ pub fn Office.correct(edit self, number: Number, field: DateField, date: Date) -
     :perfected => {
       if request.perfected is none { fail Refusal.incomplete }
       if date < request.received { fail Refusal.early }
+      @queue(request.track()).note_move()
       @store(Request { ..request, perfected: date })
     }
   }

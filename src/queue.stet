@@ -23,11 +23,15 @@ pub proof fn order_is_total(a: Place, b: Place, c: Place) {
 // With a lane for each priority, both the next request and the oldest are at the front of one.
 type Lane = SortedMap<(Date, Number), ()>
 
-// A place that changes lanes may free nothing in the old one. In the new one it takes 16 bytes of a
-// block that may be half empty, and the allocator adds a little.
-pub const bytes_to_expedite = 36
+// A place that moves may free nothing in its old block. In the new one it takes 16 bytes of a block
+// that may be half empty, and the allocator adds a little. Repacking keeps moves from adding up.
+pub const bytes_to_move = 36
 
-pub type Queue { expedited: Lane = SortedMap.new(), standard: Lane = SortedMap.new() }
+pub type Queue {
+  expedited: Lane = SortedMap.new(),
+  standard: Lane = SortedMap.new(),
+  moves: Int = 0,  // Those since the lanes were last repacked.
+}
   claim @expedited.is_valid() and @standard.is_valid()
 
 pub fn Queue.new() -> Queue {
@@ -57,6 +61,30 @@ pub fn Queue.remove(edit self, place: Place) {
 
   edit lane = if place.is_expedited { @expedited } else { @standard }
   _ = lane.remove((place.perfected, place.number))
+}
+
+// A place that moves leaves a gap in its block, and a lane keeps blocks that are mostly gaps. A
+// request can be corrected any number of times, so the gaps have to be closed now and then.
+pub fn Queue.note_move(edit self) {
+  claim every place: Place { @has(place) == (old self).has(place) }
+  claim @length() == (old self).length()
+
+  @moves += 1
+  if @moves <= @length() / 8 { return }
+  @moves = 0
+  repack(edit @expedited)
+  repack(edit @standard)
+}
+
+// The old blocks are freed as the new ones fill, so this works on full memory.
+fn repack(edit lane: Lane) {
+  proved require lane.is_valid()
+  claim lane.is_valid() and lane.size == old lane.size
+  claim every key: (Date, Number) { lane.has(key) == (old lane).has(key) }
+
+  var packed: Lane = SortedMap.new()
+  while lane.pop_first() is some(entry) { _ = packed.put(entry.key, ()) }
+  lane = packed
 }
 
 // Returns the place that's ahead of all the others.

@@ -29,3 +29,16 @@ test "on a tie of dates, the oldest is the one that would be taken first" {
   for added in [place(false, 1, 1), place(true, 1, 3), place(true, 1, 2)] { queue.add(added) }
   expect queue.oldest() == place(true, 1, 2)
 }
+
+test "repacking a long queue keeps each place, in order" {
+  in_order = List.filled_by(2_000, i => place(i < 700, 1, Size(i)))
+  var queue = Queue()
+  for added in in_order.reversed() { queue.add(added) }
+  for next in in_order {
+    queue.note_move()
+    expect queue.first() == next
+    queue.remove(next)
+  }
+
+  expect queue.length() == 0
+}

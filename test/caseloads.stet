@@ -25,7 +25,7 @@ fn check_trial(port: net.Port, trial: Trial) {
   crashing = start_limited(port, memory)
   var clerks = Team(port, team_size)
   if trial.entries is some(count) {
-    expect_no_refusal(edit clerks, List.filled(count, Text(entry)))
+    clerks.expect_no_refusal(List.filled(count, Text(entry)))
   } else {
     _ = clerks.fill(entry)
   }
@@ -35,7 +35,7 @@ fn check_trial(port: net.Port, trial: Trial) {
     panic("a TAKE was refused with only {held.size} requests held")
   }
 
-  expect_no_refusal(edit clerks, List.filled(team_size, Text("HELD simple")))
+  clerks.expect_no_refusal(List.filled(team_size, Text("HELD simple")))
   _ = exec.stop(crashing, :kill, 10s)
 
   server = start_limited(port, memory)
@@ -44,17 +44,13 @@ fn check_trial(port: net.Port, trial: Trial) {
   visit(port, boss => {
     check(ask(edit boss, "HELD simple"), "OK count={held.size} 1:{held[0].name}:")
     check(ask(edit boss, "TAKE simple"), "OK {held.size + 1} simple standard held")
-    expect_no_refusal(edit team, held.map(hold => "RELEASE {hold.number} {hold.name}"))
-    expect_no_refusal(edit team, held.map(hold => "EXPEDITE {hold.number}"))
+    team.expect_no_refusal(held.map(hold => "RELEASE {hold.number} {hold.name}"))
+    team.expect_no_refusal(held.map(hold => "EXPEDITE {hold.number}"))
     check(ask(edit boss, "FINISH {held.size + 1}"), "OK ")
     check(ask(edit boss, "HELD simple"), "OK count=0")
   })
 
   stop_server(server)
-}
-
-fn expect_no_refusal(edit team: Team, lines: [Text]) {
-  if team.send_all(lines).first() is some(line) { panic("{line} was refused") }
 }
 
 // One caseworker after another connects, gives the longest of names, takes that many and leaves.

@@ -113,6 +113,10 @@ pub fn Team.send_all(edit self, lines: [Text]) -> List<Text> {
   })
 }
 
+pub fn Team.expect_no_refusal(edit self, lines: [Text]) {
+  if @send_all(lines).first() is some(line) { panic("{line} was refused") }
+}
+
 // Returns none for `ERR unavailable`. Any other reply has to be `OK`.
 fn ask_unless_full(edit connection: listener.Connection, line: Str) -> Text? {
   reply = ask(edit connection, line) catch _ { panic("{line} got no reply") }
