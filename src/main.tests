@@ -1100,6 +1100,74 @@ test "no correction leaves a request perfected before it was received" {
   })
 }
 
+test "a corrected request stays with its holder, who is told nothing, and goes back to its new place" {
+  with_server(() => {
+    name = each("-", "ann")
+    if name != "-" { sign_in("ann", name) }
+    enter_and_take("ann", 1)
+    for date in ["2027-02-02", "2027-02-04"] { enter(date) }
+    move_clock(24h)
+    expect ask("clerk", "CORRECT 1 perfected 2027-02-03") == "OK 1 simple standard held"
+    expect receive("ann") == "" and not is_closed("ann")
+    expect ask("boss", "HELD simple") == "OK count=1 1:{name}:2027-03-01"
+
+    if name == "-" and each(true, false) {
+      close("ann")
+    } else {
+      expect ask("boss", "RELEASE 1 {name}") == "OK 1 simple standard queued"
+    }
+
+    sign_in("bo", "bo")
+    for number in [2, 1, 3] {
+      expect ask("bo", "TAKE simple") == "OK {number} simple standard held"
+    }
+  })
+}
+
+test "a request that was saved with dates before 1900 can be corrected, a date at a time" {
+  scenarios.run(main, autostart: false, settings: ["--listen", "127.0.0.1:8090"], () => {
+    scenarios.main_host().run_function(() => save_mistyped_request())
+    start([])
+    expect ask("clerk", "CORRECT 2 received 2026-12-01") == "ERR early"
+    expect ask("clerk", "CORRECT 2 perfected 2026-12-04") == "OK 2 simple standard queued"
+    expect send("clerk", "CORRECT 2 received 2026-12-01")
+      == "OK 2 simple standard queued received=2026-12-01 perfected=2026-12-04 pages=5 offices=0 subject=Deeds"
+    expect ask("ann", "TAKE simple") == "OK 1 simple standard held"
+  })
+}
+
+test "of two corrections that come at once and would cross a request's dates, just one succeeds" {
+  with_server(() => {
+    enter("2027-02-20")
+    lines = ["CORRECT 1 received 2027-02-15", "CORRECT 1 perfected 2027-02-05", "TAKE simple"]
+    replies = simulate(only: [], () => tasks.map(lines, line => ask(line, line)))
+
+    expect replies.count(reply => reply == "ERR early") == 1
+    expect replies[2] == "OK 1 simple standard held"
+    dates = if replies[0] == "ERR early" {
+      "received=2027-01-01 perfected=2027-02-05"
+    } else {
+      "received=2027-02-15 perfected=2027-02-20"
+    }
+
+    expect send("boss", "SHOW 1")
+      == "OK 1 simple standard held {dates} pages=1 offices=0 subject=Maps"
+  })
+}
+
+test "whatever fails, a confirmed correction lasts, and the request's place fits its date" {
+  with_server(() => {
+    for date in ["2027-02-01", "2027-02-02"] { enter(date) }
+    reply = simulate(() => ask("clerk", "CORRECT 1 perfected 2027-02-03"))
+
+    wait(5s)
+    is_corrected = send("boss", "SHOW 1").contains(" perfected=2027-02-03 ")
+    expect_matches(reply, is_corrected)
+    expect ask("bo", "TAKE simple 0")
+      == "OK {if is_corrected { 2 } else { 1 }} simple standard held"
+  })
+}
+
 // ## The order of the line
 
 type Event = ask | ask_and_leave | enter | holder_leaves | pause
