@@ -504,8 +504,58 @@ fn Office.store(edit self, request: Request) -> Request {
     @roster(request.track()).add(request.number)
   }
 
+  // The queues have this request's new place, and the others' places as they were.
+  prove every track: Track, place: Place {
+    @queue(track).has(place)
+      == if place.number == request.number {
+        request.track() == track and place_of(request) == place
+      } else {
+        (old self).queue(track).has(place)
+      }
+  } by {
+    cases track
+  }
+
+  // Each count changes by this request alone.
+  spec replaced = (old @requests).get(request.number)
+  prove every track: Track {
+    @queue(track).length() - (old self).queue(track).length()
+      == queued_in(request, track) - queued_in(replaced, track)
+  } by {
+    cases track
+  }
+
+  prove every track: Track {
+    @roster(track).count() - (old self).roster(track).count()
+      == held_in(request, track) - held_in(replaced, track)
+  } by {
+    cases track
+  }
+
+  prove every track: Track {
+    @requests.values().count(other => other.is_queued_in(track))
+      == (old @requests).values().count(other => other.is_queued_in(track))
+        + queued_in(request, track)
+        - queued_in(replaced, track)
+  }
+
+  prove every track: Track {
+    @requests.values().count(other => other.is_held_in(track))
+      == (old @requests).values().count(other => other.is_held_in(track))
+        + held_in(request, track)
+        - held_in(replaced, track)
+  }
+
   @last_number = max(@last_number, request.number)
   request
+}
+
+spec fn queued_in(request: Request?, track: Track) -> Int {
+  if request is some(known) and known.is_queued_in(track) { 1 } else { 0 }
+}
+
+spec fn held_in(request: Request?, track: Track) -> Int {
+  if request is some(known) and known.is_held_in(track) { 1 } else { 0 }
 }
 
 fn Office.queue(self, track: Track) -> edit Queue {

@@ -83,7 +83,17 @@ fn repack(edit lane: Lane) {
   claim every key: (Date, Number) { lane.has(key) == (old lane).has(key) }
 
   var packed: Lane = SortedMap.new()
-  while lane.pop_first() is some(entry) { _ = packed.put(entry.key, ()) }
+  while lane.pop_first() is some(entry) {
+    invariant lane.is_valid() and packed.is_valid()
+    invariant lane.size + packed.size == old lane.size
+    invariant every other: (Date, Number) {
+      (old lane).has(other) == (lane.has(other) or packed.has(other))
+        and not (lane.has(other) and packed.has(other))
+    }
+
+    _ = packed.put(entry.key, ())
+  }
+
   lane = packed
 }
 
