@@ -7,7 +7,7 @@ A line-protocol server for a public records office. Clerks enter requests, casew
     stet build
     tmp/main --listen 127.0.0.1:9000 --data data
 
-The requests are saved in the folder that `--data` names. Today's date is the server's own, which `TZ` can change. There's no sign-in and no encryption, so listen only where just the office's staff can connect. Stop the server with SIGTERM before you replace it with another build. If a build from before names was killed instead, start this one once with `DATA_NEW_RULES=1`. Those builds can't read what this one saves.
+The requests are saved in the folder that `--data` names. Today's date is the server's own, which `TZ` can change. There's no sign-in and no encryption, so listen only where just the office's staff can connect. Stop the server with SIGTERM before you replace it with another build. If an earlier build was killed instead, start this one once with `DATA_NEW_RULES=1`. Builds from before names can't read what this one saves, and those from before `CORRECT` can read a correction only once this one has been stopped with SIGTERM.
 
 All of the requests are kept in memory too. The server takes one connection for each megabyte that it may use, which is all of the machine's or the container's memory unless you set a limit such as `STET_MEMORY=2G`. It starts even on data that overfills that memory, as after the limit is lowered, but may then disconnect people, so give it more.
 
@@ -21,23 +21,26 @@ Each command is one line, and gets one line in reply. Here `>` marks what a clie
     OK 2 simple standard incomplete received=2026-12-10 perfected=- pages=5 offices=0 subject=Flood maps
     > PERFECT 2 2026-12-15
     OK 2 simple standard queued received=2026-12-10 perfected=2026-12-15 pages=5 offices=0 subject=Flood maps
+    > CORRECT 2 received 2026-12-09
+    OK 2 simple standard queued received=2026-12-09 perfected=2026-12-15 pages=5 offices=0 subject=Flood maps
     > EXPEDITE 2
-    OK 2 simple expedited queued received=2026-12-10 perfected=2026-12-15 pages=5 offices=0 subject=Flood maps
+    OK 2 simple expedited queued received=2026-12-09 perfected=2026-12-15 pages=5 offices=0 subject=Flood maps
     > REPORT simple
     OK length=2 oldest=1 age_days=34
     > NAME ann
     OK name=ann holds=-
     > TAKE simple
-    OK 2 simple expedited held received=2026-12-10 perfected=2026-12-15 pages=5 offices=0 holder=ann taken=2027-01-07 subject=Flood maps
+    OK 2 simple expedited held received=2026-12-09 perfected=2026-12-15 pages=5 offices=0 holder=ann taken=2027-01-07 subject=Flood maps
     > HELD simple
     OK count=1 2:ann:2027-01-07
     > FINISH 2
-    OK 2 simple expedited finished received=2026-12-10 perfected=2026-12-15 pages=5 offices=0 subject=Flood maps
+    OK 2 simple expedited finished received=2026-12-09 perfected=2026-12-15 pages=5 offices=0 subject=Flood maps
 
 | Command | What it does |
 |-|-|
 | `ENTER received perfected pages offices subject` | Enters a request. Write `-` for `perfected` if the requester hasn't supplied everything yet |
 | `PERFECT number date` | Records when they did, which queues the request |
+| `CORRECT number received date`, `CORRECT number perfected date` | Replaces that date of a request that isn't finished, and changes nothing else |
 | `EXPEDITE number` | Puts a request ahead of all that aren't expedited |
 | `NAME name` | Says who is on this connection, and lists their requests, as in `holds=2,3`. Send it again for the current list |
 | `TAKE track [seconds]` | Waits for the next request of `simple` or `complex`, and holds it. Without `seconds`, there's no time limit |
@@ -47,6 +50,10 @@ Each command is one line, and gets one line in reply. Here `>` marks what a clie
 | `REPORT track` | Gives the queue's length, and the number and age of its oldest request, or `-` if it's empty |
 | `HELD track [after]` | Counts the track's held requests, and lists the first 50 in number order as `number:name:taken`, leaving out numbers up to and including `after`. An unnamed holder is `-` |
 | `RELEASE number name` | Puts a request back at its place in the queue, if `name` holds it. Write `-` for an unnamed holder. The holder stays connected, and isn't told |
+
+**Careful: sending `RELEASE number -` twice can take the request from the next caseworker,** since `-` fits any unnamed holder.
+
+A corrected request moves at once to the place that the right date would have given it. If it's held, it stays with its holder, who isn't told, and takes that place if it goes back. A correction that would leave a request perfected before it was received gets `ERR early`. So to move both dates later, correct `perfected` first, and to move both earlier, correct `received` first.
 
 A name is 1 to 32 characters from `a`–`z`, digits, `.`, `_` and `-`, and begins with a letter. There's no password. All connections with the same name are one caseworker, who may hold ten requests over both tracks. **Those stay theirs until they're finished, returned or released,** whatever happens to a connection or the server. Meanwhile each shows its `holder`, and the day that it was `taken`.
 
@@ -65,6 +72,7 @@ A refusal is `ERR` and a word. These change nothing, and leave the connection op
 | `early` | The request would be perfected before it was received |
 | `missing` | There's no such request |
 | `perfected`, `finished` | The request already is |
+| `incomplete` | The request has no perfected date to correct. `PERFECT` gives it one |
 | `empty` | No request came in the time that `TAKE` gave |
 | `holding` | For `TAKE`, this caseworker holds as many requests as they may. For `NAME`, this connection holds one without a name |
 | `named` | This connection has already given a different name |
@@ -83,6 +91,7 @@ Any connection is closed after `long` (the line is over 4,096 bytes), `busy` (th
 - No named caseworker holds more than ten requests, and no unnamed one more than one. A caseworker with fewer gets a request whenever their track has one queued, and it's ahead of every other there. The order has no ties.
 - A request has one holder at most, and never passes from one caseworker to another without going back to the queue. It keeps its holder and its `taken` date until that holder finishes or returns it, or it's released from them. Nobody else can finish or return it, not even a former holder, and a finished request stays finished.
 - A returned or released request is queued again with the track, priority, date and number that it had. No command removes a request, and a new one gets a higher number than all the others.
+- A correction changes the one date that it names, and nothing else about that request. No other command changes a date that's been recorded as received or perfected. A queued request's place depends only on its track, priority, perfected date and number as they now are, so a corrected one stands just where the right date would have put it.
 - The track depends only on the pages and the offices, by the limits above, and never changes.
 - A request is never perfected before it was received, and is never queued, held or finished without a perfected date.
 - A report's length is the number of requests queued in that track, and none of them was perfected before the one that it calls oldest. Of those that share its date, it's the one that would be taken first.
@@ -111,11 +120,12 @@ Any connection is closed after `long` (the line is over 4,096 bytes), `busy` (th
 Everything else:
 
 - The rest of parsing lines, turning each into its command, wording replies, and the age in days.
+- That a holder is sent nothing when their request is corrected.
 - Waiting, its order and its timeouts, and when a silent client is disconnected.
 - Giving each connection its own identity, and noticing that it has ended.
 - That confirmed changes, such as a named caseworker's holds, survive a crash, a power failure or a bad disk, even during a snapshot.
 - That an older build's data opens.
-- That full memory disconnects nobody who sends one line at a time, and that enough room is kept for `EXPEDITE`, `RETURN`, `RELEASE` and the first 1,000 holds.
+- That full memory disconnects nobody who sends one line at a time, and that enough room is kept for `EXPEDITE`, `CORRECT`, `RETURN`, `RELEASE` and the first 1,000 holds.
 - `ERR unavailable`, `unconfirmed`, `busy`, `long` and `stopping`.
 
 The tests compare both the saved state and the whole server with a plain model of the office. They also use scripted clients, simulated faults, and the built server with 200 clients at once, with its memory and its connections full, and with each kind of command sent in bulk on full memory.
