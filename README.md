@@ -85,29 +85,30 @@ Any connection is closed after `long` (the line is over 4,096 bytes), `busy` (th
 
 ## What's proved
 
-**The office's rules,** for every command and query on the saved state (src/state.stet, src/office.stet, src/queue.stet, src/caseloads.stet, src/roster.stet and src/request.stet). These proofs begin after a line has been parsed, and end before its reply is worded.
+**The office's rules,** for every command and query on the saved state (src/state.stet, src/office.stet, src/queue.stet, src/caseloads.stet, src/roster.stet and src/request.stet). They cover what a command does once it reaches the requests. Turning a line into the right command, getting it there and wording its reply are only tested, except as "Lines and dates" says below.
 
-- Each command that changes a request does what the table says, and changes no other. It's refused exactly when it should be, with the right word from `early` to `unheld`, and then changes no request. The wait before `empty` is only tested, and so are `NAME`'s refusals and the `holding` that comes before a wait.
-- No named caseworker holds more than ten requests, and no unnamed one more than one. A caseworker with fewer gets a request whenever their track has one queued, and it's ahead of every other there. The order has no ties.
-- A request has one holder at most, and never passes from one caseworker to another without going back to the queue. It keeps its holder and its `taken` date until that holder finishes or returns it, or it's released from them. Nobody else can finish or return it, not even a former holder, and a finished request stays finished.
+- Each command that changes a request does what the table says, and changes no other. It's refused exactly when these rules call for that, with the right word, and then changes no request. `NAME`'s refusals are only tested.
+- No named caseworker holds more than ten requests, and no unnamed one more than one.
+- When their turn comes, a caseworker with room gets the first request in their track, if it has any. The order has no ties. That their turn comes is only tested, and so is a `TAKE` that ends without one, in `empty` or `holding`.
+- A request has one holder at most, and never passes from one caseworker to another without going back to the queue. It keeps its holder and its `taken` date until that holder finishes or returns it, or it's released from them. The server returns it for an unnamed holder who has gone. Nobody else can finish or return it, not even a former holder, and a finished request stays finished.
 - A returned or released request is queued again with the track, priority, date and number that it had. No command removes a request, and a new one gets a higher number than all the others.
 - A correction changes the one date that it names, and nothing else about that request. No other command changes a date that's been recorded as received or perfected. A queued request's place depends only on its track, priority, perfected date and number as they now are, so a corrected one stands just where the right date would have put it.
 - The track depends only on the pages and the offices, by the limits above, and never changes.
 - A request is never perfected before it was received, and is never queued, held or finished without a perfected date.
 - A report's length is the number of requests queued in that track, and none of them was perfected before the one that it calls oldest. Of those that share its date, it's the one that would be taken first.
 - `NAME` lists just the requests that are held under that name, in order. `HELD` gives the true count, and the right 50 with their holders and dates.
-- The commands that are marked to be refused when memory is short are just those that add a request or queue one for the first time, and a named `TAKE` when the latest count of held requests is at least 1,000 (src/engine.stet). The refusal itself is only tested.
+- The commands that the server picks to refuse on full memory are just `ENTER`, `PERFECT`, and a named `TAKE` if it last counted at least 1,000 held requests (src/engine.stet). That those are then refused, and that the others go on working, is only tested.
 
 **Lines and dates** (src/talk.stet and src/protocol.stet).
 
-- No line records a received or perfected date that's before 1900, or after the day that the server takes to be today. A `taken` date is that day, as the server last read it before the try to take. Working out the day is only tested, and so is that the dates in between are accepted.
-- A line takes, finishes and returns requests only for the caseworker who sent it. No line changes a name that a connection has given, and a refused line gives it none.
+- No line records a received or perfected date that's before 1900, or after today. A `taken` date is the day that the server last read from its clock before handing the request out. Working out today's date is only tested, and so is that good dates are accepted.
+- `TAKE`, `FINISH` and `RETURN` act only for the caseworker who sent them. No line changes a name that a connection has given, and a refused line gives it none. That `NAME` gives the connection that name, so that its requests outlast it, is only tested.
 - A line that can't be parsed is refused with the parser's reason, and neither reads nor changes any request. Which lines those are is only tested.
-- Once a connection has had an `OK`, no reply to a line closes it, except for a change that's `unconfirmed`. That leaves out `long`, `stopping`, timeouts and running out of memory. Closing a connection that has had no `OK` is only tested.
+- Once a connection has had an `OK`, a typo or an ordinary refusal doesn't end it. That's only partly proved: the server never closes it in the normal way, except after `unconfirmed`. The server can also drop it with an error, as for `long`, `stopping` or a timeout, and that a typo never causes such an error is only tested.
 
-**Snapshots** (src/proofs/snapshot.stet). Restoring a snapshot's rows in order gives back the same requests, holders, caseloads, queues and next number. Each row and each logged command reads back from its bytes as it was written. Getting those bytes to the disk and back is server/state_machine's job, which is only tested here.
+**Snapshots** (src/proofs/snapshot.stet). A *snapshot* is a saved copy of all the requests. Loading one gives back the same requests, holders, caseloads, queues and next number. Each saved request and command reads back from its bytes as it was written. Getting those bytes to the disk and back is server/state_machine's job, which is only tested here.
 
-**Abandoned requests** (src/lobby.stet, src/engine.stet, src/talk.stet and src/main.stet). A *sweep* returns them to their queues. Each of these steps is proved by itself. That together they let no later request go ahead, however connections and sweeps overlap, is only tested. So is that a sweep ever succeeds.
+**Abandoned requests** (src/lobby.stet, src/engine.stet, src/talk.stet and src/main.stet). A request is *abandoned* when its unnamed holder has gone, and a *sweep* returns such requests to their queues. Each of these steps is proved by itself. That together they let no later request go ahead, however connections and sweeps overlap, is only tested. So is that a sweep ever succeeds.
 
 - A sweep is owed at a start, and whenever the server notes that someone has left who tried to take a request without a name. It stays owed until one that began after that has succeeded.
 - Before each try to take a request, the server looks, and goes on only if no sweep is owed.
@@ -120,6 +121,7 @@ Any connection is closed after `long` (the line is over 4,096 bytes), `busy` (th
 Everything else:
 
 - The rest of parsing lines, turning each into its command, wording replies, and the age in days.
+- That `unknown` closes a connection that hasn't yet had an `OK`.
 - That a holder is sent nothing when their request is corrected.
 - Waiting, its order and its timeouts, and when a silent client is disconnected.
 - Giving each connection its own identity, and noticing that it has ended.
