@@ -40,6 +40,11 @@ pub fn handle_connection(edit connection: listener.Connection, time_zone: Zone) 
     }
   }
 
+  // Nor is anything taken for a connection that was last found broken, as a dead machine's is.
+  claim before engine.execute(command) {
+    if command is :take_next(_, _) { last Net.peek(_) returned state and state is not :broken }
+  }
+
   // Once it has said OK, the only refusal that makes it hang up is a change that's in doubt.
   claim if succeeds {
     respond never returned _ or any respond failed problem {

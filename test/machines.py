@@ -75,6 +75,13 @@ class Machine:
         self.socket.setsockopt(socket.SOL_SOCKET, SO_ATTACH_FILTER, program)
         self.dropped_at = time.monotonic()
 
+    def drop_off_after_sending(self, lines):
+        """The lines arrive, but no reply does. The server is paused so that it can't be quicker."""
+        self.server.process.send_signal(signal.SIGSTOP)
+        self.post(lines)
+        self.drop_off()
+        self.server.process.send_signal(signal.SIGCONT)
+
     def come_back(self):
         self.socket.setsockopt(socket.SOL_SOCKET, SO_DETACH_FILTER, 0)
 
