@@ -19,6 +19,7 @@
 13. A released request goes back to the place that it had, or to its corrected place, and its former holder can't finish it unless they take it again.
 14. A corrected request has just the place in its queue that it would have had if the right date had been typed at first.
 15. A correction changes that one date and nothing else. The request keeps its number, its track, its priority and its holder.
+16. A dead machine is given no request after 30 seconds.
 
 ## Other rules
 - The track limits are 100 pages and 1 office.
@@ -46,6 +47,7 @@
 - Memory counts as full once there's only room left to hold 1,000 requests, to return all that's held and to expedite or correct all that's queued or held. It holds about 2,500 short queued requests for each megabyte.
 - The server starts even on data that overfills its memory. Room is kept as requests come in, so rule 10 can then fail until it's given more.
 - On a slow disk, a `TAKE` can last longer than its seconds.
+- A `TAKE` that has sat behind other lines for over three seconds begins, and takes its place in line, only once the client's machine has acknowledged their replies.
 - Lines that are sent behind a `TAKE` run after its wait ends. A client that closes its sending side counts as gone.
 - A client is disconnected after 30 minutes in which it's silent, and neither holds nor waits for a request. A named one holds all that's held under its name. Any client is disconnected after a minute of silence partway through a line.
 - A request is abandoned when its unnamed holder's connection ends, or the server restarts. It goes back only once that has been saved. Until then it still shows as held, and a `TAKE` in either track waits for it. While it can't be saved, as on a full disk, a `TAKE` may be refused as `unavailable`, even if its queue is empty. A waiting caseworker who is refused loses their place in line.

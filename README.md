@@ -61,6 +61,8 @@ An unnamed caseworker is one connection, and holds one request at a time. **If t
 
 Waiting caseworkers, named or not, are served in the order that the server read their `TAKE`s. A wait ends with its connection.
 
+A machine is *dead* when it has dropped off the network without closing its connection, as when a laptop is shut. A waiter's connection is ended within 30 seconds of that, but outlasts an outage of ten. The server can't know at once, so **a request that's handed out under a name in those 30 seconds still stays theirs,** though they were never told. `NAME` and `HELD` list it.
+
 A refusal is `ERR` and a word. These change nothing, and leave the connection open:
 
 | Word | Why |
@@ -103,6 +105,7 @@ Any connection is closed after `long` (the line is over 4,096 bytes), `busy` (th
 
 - No line records a received or perfected date that's before 1900, or after today. A `taken` date is the day that the server last read from its clock before handing the request out. Working out today's date is only tested, and so is that good dates are accepted.
 - `TAKE`, `FINISH` and `RETURN` act only for the caseworker who sent them. No line changes a name that a connection has given, and a refused line gives it none. That `NAME` gives the connection that name, so that its requests outlast it, is only tested.
+- Just before each try to take a request, the server looks at the connection, and goes on only if it isn't broken. That a dead machine's connection breaks, and how soon, is only tested.
 - A line that can't be parsed is refused with the parser's reason, and neither reads nor changes any request. Which lines those are is only tested.
 - Once a connection has had an `OK`, a typo or an ordinary refusal doesn't end it. That's only partly proved: the server never closes it in the normal way, except after `unconfirmed`. The server can also drop it with an error, as for `long`, `stopping` or a timeout, and that a typo never causes such an error is only tested.
 

@@ -73,7 +73,13 @@ fn room_to_keep(lengths: Lengths) -> Int {
 }
 
 // An abandoned request may belong ahead of all that are queued, so it has to go back first.
-pub fn take_next(caseworker: Caseworker, track: Track, time_zone: Zone) -> Request {
+// That can take a while, so `last_check` then has a chance to call the taking off, by failing.
+pub fn take_next<E>(
+  caseworker: Caseworker,
+  track: Track,
+  time_zone: Zone,
+  last_check: nonblocking fn() fails E,
+) -> Request {
   // It looks again for each try, since a holder may have left while this caseworker waited.
   claim before execute(_) { last Lobby.sweep_status() returned :done }
 
@@ -86,6 +92,7 @@ pub fn take_next(caseworker: Caseworker, track: Track, time_zone: Zone) -> Reque
   }
 
   lobby.wait_for_sweep()
+  last_check()
   if caseworker is :unnamed(connection) { Lobby.note_taker(connection) }
   execute(:take_next(Hold { caseworker, taken: today(time_zone) }, track))
 }

@@ -7,6 +7,7 @@ import zone { Zone }
 import server/listener
 import server/waiters
 import ./engine
+import ./keepalive
 import ./lineup
 import ./lobby { Lobby }
 import ./office { Refusal }
@@ -172,7 +173,7 @@ fn give_name(edit sender: Sender, name: Name) -> Text {
 }
 
 // `wait_in_queue` can't pass a failure on, so one comes out as its result.
-type Attempt = taken(Request) | refused(Refusal) | failed(error.Error)
+type Attempt = taken(Request) | refused(Refusal) | failed(error.Error) | ended(listener.EndReason)
 
 fn wait_to_take(
   edit connection: listener.Connection,
@@ -182,19 +183,22 @@ fn wait_to_take(
   time_zone: Zone,
 ) -> Request {
   connection.flush()  // Otherwise `wait_in_queue` would wait for this before it joined.
+  socket = connection.socket
+  _watch = keepalive.watch_waiter(socket)
 
-  attempt = try_from_doorway(sender, track, time_zone) else waiters.wait_in_queue(
+  attempt = try_from_doorway(socket, sender, track, time_zone) else waiters.wait_in_queue(
     edit connection,
     [lineup.key],
     timeout,
     waiters.WaitOptions {},
     query => Lobby.answer_waiter(track, query),
-    _ => try_to_take(sender, track, time_zone),
+    _ => try_to_take(socket, sender, track, time_zone),
   )
   match attempt {
     some(:taken(request)) => request
     some(:refused(refusal)) => fail refusal
     some(:failed(failure)) => fail failure
+    some(:ended(reason)) => fail reason
     none if listener.is_stopping() => fail listener.EndReason.draining
     none => fail Refusal.empty
   }
@@ -202,7 +206,7 @@ fn wait_to_take(
 
 // Returns none if the caseworker has to join the waiters. Nothing may wait between this and that,
 // or the next in the doorway could pass them.
-fn try_from_doorway(sender: Sender, track: Track, time_zone: Zone) -> Attempt? {
+fn try_from_doorway(socket: net.ConnId, sender: Sender, track: Track, time_zone: Zone) -> Attempt? {
   ticket = lobby.take_ticket(sender.connection, track)
 
   // Tell them now, and not after a wait that could only end in this refusal.
@@ -211,16 +215,22 @@ fn try_from_doorway(sender: Sender, track: Track, time_zone: Zone) -> Attempt? {
 
   ticket.wait_for_turn()
   lobby.wait_for_sweep()  // A queue isn't empty if an abandoned request is on its way back.
-  if Lobby.has_spare_request(track) { try_to_take(sender, track, time_zone) } else { none }
+  if Lobby.has_spare_request(track) { try_to_take(socket, sender, track, time_zone) } else { none }
 }
 
 // Returns none if another caseworker got there first, so that this one goes on waiting.
-fn try_to_take(sender: Sender, track: Track, time_zone: Zone) -> Attempt? {
-  request = engine.take_next(sender.caseworker(), track, time_zone) catch e {
+fn try_to_take(socket: net.ConnId, sender: Sender, track: Track, time_zone: Zone) -> Attempt? {
+  request = engine.take_next(
+    sender.caseworker(),
+    track,
+    time_zone,
+    () => keepalive.fail_if_broken(socket),
+  ) catch e {
     return match e {
       Refusal(:empty) => none
       Refusal(refusal) => :refused(refusal)
       error.Error(failure) => :failed(failure)
+      listener.EndReason(reason) => :ended(reason)
     }
   }
 
