@@ -2,6 +2,7 @@
 
 ## Open questions
 - **Should a correction that puts a request's dates in the wrong order be refused?** The ticket on `CORRECT` lists no such refusal, but SPEC.md and rule 5 forbid those dates. So it gets `ERR early`, and a clerk who mistyped both dates may have to correct the other one first.
+- **Should a named caseworker who holds requests, and waits for another, keep their connection through a minute's outage?** The ticket on dead machines says that a holder does, but also that a wait ends within 30 seconds. The server only learns of an outage when the connection breaks, so the wait's limit wins. They keep their requests, and have to connect again.
 
 ## Rules that must always hold
 1. Nobody jumps the queue. A caseworker gets the first request of the track that they named: expedited ones first, then the earliest perfected date, then the lowest number.
@@ -19,7 +20,7 @@
 13. A released request goes back to the place that it had, or to its corrected place, and its former holder can't finish it unless they take it again.
 14. A corrected request has just the place in its queue that it would have had if the right date had been typed at first.
 15. A correction changes that one date and nothing else. The request keeps its number, its track, its priority and its holder.
-16. A dead machine is given no request after 30 seconds.
+16. A dead machine is given no request after 30 seconds, and keeps an unnamed caseworker's for four minutes at most.
 
 ## Other rules
 - The track limits are 100 pages and 1 office.
@@ -50,4 +51,5 @@
 - A `TAKE` that has sat behind other lines for over three seconds begins, and takes its place in line, only once the client's machine has acknowledged their replies.
 - Lines that are sent behind a `TAKE` run after its wait ends. A client that closes its sending side counts as gone.
 - A client is disconnected after 30 minutes in which it's silent, and neither holds nor waits for a request. A named one holds all that's held under its name. Any client is disconnected after a minute of silence partway through a line.
+- A client that lets so many replies go unread that its machine takes no more (about 100 KB) looks like a dead one. A caseworker may then be disconnected after three minutes, or after 22 seconds while they wait.
 - A request is abandoned when its unnamed holder's connection ends, or the server restarts. It goes back only once that has been saved. Until then it still shows as held, and a `TAKE` in either track waits for it. While it can't be saved, as on a full disk, a `TAKE` may be refused as `unavailable`, even if its queue is empty. A waiting caseworker who is refused loses their place in line.

@@ -61,7 +61,7 @@ An unnamed caseworker is one connection, and holds one request at a time. **If t
 
 Waiting caseworkers, named or not, are served in the order that the server read their `TAKE`s. A wait ends with its connection.
 
-A machine is *dead* when it has dropped off the network without closing its connection, as when a laptop is shut. A waiter's connection is ended within 30 seconds of that, but outlasts an outage of ten. The server can't know at once, so **a request that's handed out under a name in those 30 seconds still stays theirs,** though they were never told. `NAME` and `HELD` list it.
+A machine is *dead* when it has dropped off the network without closing its connection, as when a laptop is shut. A waiter's connection is ended within 30 seconds of that, but outlasts an outage of ten. The server can't know at once, so **a request that's handed out under a name in those 30 seconds still stays theirs,** though they were never told. `NAME` and `HELD` list it. An unnamed holder's request goes back within four minutes, and a holder who's off the network for only a minute keeps their connection. These times are Linux's, and need clients to connect directly, since a proxy would answer for a dead machine.
 
 A refusal is `ERR` and a word. These change nothing, and leave the connection open:
 
@@ -128,6 +128,7 @@ Everything else:
 - That a holder is sent nothing when their request is corrected.
 - Waiting, its order and its timeouts, and when a silent client is disconnected.
 - Giving each connection its own identity, and noticing that it has ended.
+- The limits on dead machines and short outages. The tests for holders take five minutes, so `stet test` leaves them out. Run slow/dead_holders.py by hand.
 - That confirmed changes, such as a named caseworker's holds, survive a crash, a power failure or a bad disk, even during a snapshot.
 - That an older build's data opens.
 - That full memory disconnects nobody who sends one line at a time, and that enough room is kept for `EXPEDITE`, `CORRECT`, `RETURN`, `RELEASE` and the first 1,000 holds.
@@ -138,5 +139,3 @@ The tests compare both the saved state and the whole server with a plain model o
 ## What's checked at run time
 
 A snapshot that's read from the disk is refused if a request in it has its dates in the wrong order, or if a caseworker holds more than they may. The server also checks that each of the engine's replies is the kind that it asked for.
-
-If an unnamed holder's machine silently dies, their request stays held until TCP keepalive ends the connection, after about three minutes. No test covers that.

@@ -9,9 +9,11 @@ import sockets { Sockets }
 import tasks
 import server/listener
 
-table Patience | first_probe: Duration | between_probes: Duration | limit: Duration {
-  waiting      | 5s                    | 2s                       | 22s
-  otherwise    | 100s                  | 10s                      | 0s
+// A waiter who has died may yet be handed a request, so the two limits together have to be under
+// four minutes.
+pub table Patience | first_probe: Duration | between_probes: Duration | limit: Duration {
+  waiting          | 5s                    | 2s                       | 22s
+  holding          | 1m                    | 10s                      | 3m
 }
 
 // A wait's limit may count from its start, so the machine has to have been heard from this shortly
@@ -28,7 +30,8 @@ fn set_patience(socket: net.ConnId, patience: Patience) {
 }
 
 // Until this is dropped, the connection breaks within 30 seconds of its machine's dying.
-pub unique type Watch { socket: net.ConnId } cleanup set_patience(socket, :otherwise)
+// Afterwards it has a holder's limit.
+pub unique type Watch { socket: net.ConnId } cleanup set_patience(socket, :holding)
 
 // Call this in the connection's own task, once its earlier replies have been flushed.
 pub fn watch_waiter(socket: net.ConnId) -> Watch {

@@ -142,12 +142,12 @@ fn respond(
     :expedite(number) => confirm(engine.execute(:expedite(number)))
     :give_name(name) => {
       reply = give_name(edit sender, name)
-      connection.idle_timeout = recheck_interval
+      treat_as_caseworker(edit connection)
       reply
     }
     :take_next(track, timeout) => {
       request = wait_to_take(edit connection, sender, track, timeout, time_zone)
-      connection.idle_timeout = recheck_interval
+      treat_as_caseworker(edit connection)
       confirm(request)
     }
     :finish(number) => confirm(engine.execute(:finish(sender, number)))
@@ -157,6 +157,12 @@ fn respond(
     :held(track, after) => "OK {protocol.describe_listing(engine.list_held(track, after))}"
     :release(number, name) => confirm(engine.execute(:release(number, name)))
   }
+}
+
+// From now on, this connection may have a request to lose.
+fn treat_as_caseworker(edit connection: listener.Connection) {
+  connection.idle_timeout = recheck_interval
+  connection.write_timeout = keepalive.Patience.holding.limit
 }
 
 spec fn is_credible(date: Date, today: Date) -> Bool { date.year >= 1900 and date <= today }
