@@ -1,6 +1,7 @@
 // What the scripts share: starting the built server, and talking to it. A script runs in an empty
 // folder, with the program's path in PROGRAM and a free port in PORT.
 import exec
+import io
 import net
 import settings
 import tasks
@@ -23,12 +24,30 @@ pub fn start_limited(port: net.Port, memory: Setting) -> exec.Child {
   start_server(port, "data-{port}", [exec.EnvVar { name: "STET_MEMORY", value: memory }], :discard)
 }
 
+// Returns none if it exits with a failure instead of listening, and asks for more memory.
+pub fn try_start(port: net.Port, memory: Setting) -> exec.Child? {
+  variables: List<exec.EnvVar> = [exec.EnvVar { name: "STET_MEMORY", value: memory }]
+  server = launch(port, "data-{port}", variables, :file("log-{port}", :truncate))
+  if is_listening(server) { return server }
+
+  if exec.wait_for_end(server) is not :exited(1..=255) { panic("it didn't exit with a failure") }
+  log = io.read_text("log-{port}")
+  if not log.contains("give it more memory") { panic("it didn't say what to do: {log}") }
+  none
+}
+
 pub fn start_server(
   port: net.Port,
   folder: Str,
   variables: List<exec.EnvVar> = [],
   log: exec.Stdio = :inherit,
 ) -> exec.Child {
+  server = launch(port, folder, variables, log)
+  if not is_listening(server) { panic("the server didn't start") }
+  server
+}
+
+fn launch(port: net.Port, folder: Str, variables: List<exec.EnvVar>, log: exec.Stdio) -> exec.Child {
   program = Env.get("PROGRAM") else panic("PROGRAM isn't set")
   command = exec.any_program(program, ["--listen", "127.0.0.1:{port}", "--data", folder])
   :started(server) = exec.start(command, exec.Start {
@@ -37,9 +56,10 @@ pub fn start_server(
     settings: variables,
   }) else panic("the server didn't start")
 
-  if Exec.stream(server, :output)?.next() is none { panic("the server didn't start") }
   server
 }
+
+fn is_listening(server: exec.Child) -> Bool { Exec.stream(server, :output)?.next() is not none }
 
 pub fn visit(port: net.Port, talk: fn(edit listener.Connection) fails listener.EndReason) {
   socket = connect(port)
