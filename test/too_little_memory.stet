@@ -1,27 +1,81 @@
 // Fills the built server's memory, and starts it again with less. It has to either answer, or exit
 // and ask for more.
+import net
+import system
+import tasks
 import ./harness { Team, ask, check, free_port, start_limited, stop_server, try_start, visit }
 
 const maps = "ENTER 2026-01-01 2026-01-02 5 0 Flood maps"
-const team_size = 12
+const team_size = 8
 
 const too_little: List<Setting> = ["32M", "24M"]
 const enough: List<Setting> = ["40M", "48M", "64M"]
 
-fn main() {
-  port = free_port(0)
-  server = start_limited(port, "64M")
-  var clerks = Team(port, team_size)
-  entered = clerks.fill(maps).size
-  stop_server(server)
+// Each of these fills 32M, and then each limit up to that is tried.
+const sweeps: List<(Text, Size)> = [
+  ("ENTER 2026-01-01 2026-01-02 5 0 ", 4),
+  ("ENTER 2026-01-01 2026-01-02 5 0 ", 4_000),
+  ("ENTER 2026-01-01 - 5 0 ", 4),
+]
 
+fn main() {
+  _ = tasks.all(
+    () => check_restarts(free_port(0)),
+    () => tasks.map_index(sweeps.size, i => {
+      (start, subject_size) = sweeps[i]
+      check_each_limit(free_port(i + 1), start + "x".repeat(subject_size))
+    }),
+  )
+}
+
+fn fill(port: net.Port, memory: Setting, entry: Str) -> List<Int> {
+  server = start_limited(port, memory)
+  var clerks = Team(port, team_size)
+  numbers = clerks.fill(entry)
+  stop_server(server)
+  numbers
+}
+
+fn check_restarts(port: net.Port) {
+  entered = fill(port, "64M", maps).size
   for memory in too_little {
-    if try_start(port, memory) is not none { panic("it listened with too little memory") }
+    if try_start(port, memory) is some(mute) {
+      stop_server(mute)
+      panic("it listened with too little memory")
+    }
   }
 
   for memory in enough {
     roomy = start_limited(port, memory)
     visit(port, boss => check(ask(edit boss, "REPORT simple"), "OK length={entered} "))
     stop_server(roomy)
+  }
+}
+
+// Wherever it listens, it answers. At the lowest such limit, it goes on answering while commands
+// use up what little room it has.
+fn check_each_limit(port: net.Port, entry: Str) {
+  numbers = fill(port, "32M", entry)
+  var is_lowest = true
+  for kilobytes in 16_384..=32_768 by 256 {
+    server = try_start(port, system.any_setting("{kilobytes}K")) else {
+      if kilobytes == 32_768 { panic("it refused the limit that its data was entered with") }
+      continue
+    }
+
+    var team = Team(port, team_size)
+    if is_lowest {
+      team.expect_no_refusal(["EXPEDITE 1"])
+
+      // Leaving one in seven behind keeps the most memory in use.
+      _ = team.send_all(
+        numbers.filter(number => number % 7 != 0).map(number => "EXPEDITE {number}")
+      )
+      is_lowest = false
+    }
+
+    team.expect_no_refusal(List.filled(team_size, Text("SHOW {numbers.size}")))
+    visit(port, boss => check(ask(edit boss, "REPORT simple"), "OK length="))
+    stop_server(server)
   }
 }
