@@ -21,6 +21,7 @@
 14. A corrected request has just the place in its queue that it would have had if the right date had been typed at first.
 15. A correction changes that one date and nothing else. The request keeps its number, its track, its priority and its holder.
 16. A dead machine is given no request after 30 seconds, and keeps an unnamed caseworker's for four minutes at most.
+17. A server that says it's listening can answer.
 
 ## Other rules
 - The track limits are 100 pages and 1 office.
@@ -46,7 +47,7 @@
 - Finished requests are kept for good, so `SHOW` still finds them, and full memory is cured by giving the server more.
 - When memory is nearly full, `ENTER` and `PERFECT` are refused, even where they would have got `early`, `missing` or `perfected`, and a named `TAKE` is refused if at least 1,000 requests are held. The other commands go on. A client that has sent thousands of lines ahead of its replies may then be disconnected.
 - Memory counts as full once there's only room left to hold 1,000 requests, to return all that's held and to expedite or correct all that's queued or held. It holds about 2,500 short queued requests for each megabyte.
-- The server starts even on data that overfills its memory. Room is kept as requests come in, so rule 10 can then fail until it's given more.
+- The server starts on data that overfills its memory, so long as about a sixteenth of the limit and a megabyte more are free. Room is kept as requests come in, so rule 10 can then fail until it's given more. Once only enough is left to answer about ten clients, it refuses every change but `FINISH`.
 - On a slow disk, a `TAKE` can last longer than its seconds.
 - A `TAKE` that has sat behind other lines for over three seconds begins, and takes its place in line, only once the client's machine has acknowledged their replies.
 - Lines that are sent behind a `TAKE` run after its wait ends. A client that closes its sending side counts as gone.

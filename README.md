@@ -9,7 +9,7 @@ A line-protocol server for a public records office. Clerks enter requests, casew
 
 The requests are saved in the folder that `--data` names. Today's date is the server's own, which `TZ` can change. There's no sign-in and no encryption, so listen only where just the office's staff can connect. Stop the server with SIGTERM before you replace it with another build. If an earlier build was killed instead, start this one once with `DATA_NEW_RULES=1`. Builds from before names can't read what this one saves, and those from before `CORRECT` can read a correction only once this one has been stopped with SIGTERM.
 
-All of the requests are kept in memory too. The server takes one connection for each megabyte that it may use, which is all of the machine's or the container's memory unless you set a limit such as `STET_MEMORY=2G`. It starts even on data that overfills that memory, as after the limit is lowered, but may then disconnect people, so give it more.
+All of the requests are kept in memory too. The server takes one connection for each megabyte that it may use, which is all of the machine's or the container's memory unless you set a limit such as `STET_MEMORY=2G`. It always starts under the limit that its data was entered with. If the limit has been lowered so far that it couldn't answer, it exits with 1 and says to give it more, and nothing is lost. Just above that point it starts, but may refuse changes or disconnect people, so give it more then too.
 
 ## The protocol
 
@@ -79,7 +79,7 @@ A refusal is `ERR` and a word. These change nothing, and leave the connection op
 | `holding` | For `TAKE`, this caseworker holds as many requests as they may. For `NAME`, this connection holds one without a name |
 | `named` | This connection has already given a different name |
 | `unheld` | This caseworker, or the one that `RELEASE` names, doesn't hold that request |
-| `unavailable` | The disk is full or failing, so try again later. Or the memory is too full for `ENTER` and `PERFECT`, or for a named `TAKE` while at least 1,000 requests are held. They work again once the server is given more |
+| `unavailable` | The disk is full or failing, so try again later. Or the memory is too full for `ENTER` and `PERFECT`, or for a named `TAKE` while at least 1,000 requests are held, or after its limit was lowered, for any change but `FINISH`. They work again once the server is given more |
 
 But `unknown` closes a connection that hasn't yet had an `OK`, and none of its later lines run, since it may be speaking another protocol.
 
@@ -99,7 +99,7 @@ Any connection is closed after `long` (the line is over 4,096 bytes), `busy` (th
 - A request is never perfected before it was received, and is never queued, held or finished without a perfected date.
 - A report's length is the number of requests queued in that track, and none of them was perfected before the one that it calls oldest. Of those that share its date, it's the one that would be taken first.
 - `NAME` lists just the requests that are held under that name, in order. `HELD` gives the true count, and the right 50 with their holders and dates.
-- The commands that the server picks to refuse on full memory are just `ENTER`, `PERFECT`, and a named `TAKE` if it last counted at least 1,000 held requests (src/engine.stet). That those are then refused, and that the others go on working, is only tested.
+- While it has memory left to answer, the commands that the server picks to refuse on full memory are just `ENTER`, `PERFECT`, and a named `TAKE` if it last counted at least 1,000 held requests (src/engine.stet). That those are then refused, and that the others go on working, is only tested.
 
 **Lines and dates** (src/talk.stet and src/protocol.stet).
 
@@ -132,6 +132,7 @@ Everything else:
 - That confirmed changes, such as a named caseworker's holds, survive a crash, a power failure or a bad disk, even during a snapshot.
 - That an older build's data opens.
 - That full memory disconnects nobody who sends one line at a time, and that enough room is kept for `EXPEDITE`, `CORRECT`, `RETURN`, `RELEASE` and the first 1,000 holds.
+- That the server starts only with enough memory to answer, and keeps that much.
 - `ERR unavailable`, `unconfirmed`, `busy`, `long` and `stopping`.
 
 The tests compare both the saved state and the whole server with a plain model of the office. They also use scripted clients, simulated faults, and the built server with 200 clients at once, with its memory and its connections full, and with each kind of command sent in bulk on full memory.

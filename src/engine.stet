@@ -7,6 +7,7 @@ import zone { Zone }
 import server/config
 import server/state_machine
 import ./caseloads
+import ./headroom
 import ./lobby { Lobby }
 import ./office { Listing, Refusal, Report }
 import ./queue
@@ -43,6 +44,12 @@ pub fn execute(command: Command) -> Request {
   lengths = Lobby.latest_lengths()
   if needs_room(command, lengths.held) and not config.has_memory_for_growth(room_to_keep(lengths)) {
     fail error.unavailable("memory is full")
+  }
+
+  // After a start with a lower limit, the room that was kept may not be there. Only finishing is
+  // sure to take none.
+  if command is not :finish(_, _) and not headroom.is_enough_to_answer() {
+    fail error.unavailable("there's only enough memory left to answer")
   }
 
   match call_all([:execute(command)])[0] {

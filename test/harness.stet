@@ -47,7 +47,12 @@ pub fn start_server(
   server
 }
 
-fn launch(port: net.Port, folder: Str, variables: List<exec.EnvVar>, log: exec.Stdio) -> exec.Child {
+fn launch(
+  port: net.Port,
+  folder: Str,
+  variables: List<exec.EnvVar>,
+  log: exec.Stdio,
+) -> exec.Child {
   program = Env.get("PROGRAM") else panic("PROGRAM isn't set")
   command = exec.any_program(program, ["--listen", "127.0.0.1:{port}", "--data", folder])
   :started(server) = exec.start(command, exec.Start {
