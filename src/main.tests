@@ -320,13 +320,21 @@ test "a silent client is disconnected, unless it holds a request" {
   })
 }
 
-test "a holder who stalls partway through a line is disconnected, and the request goes back" {
+test "a holder may pause partway through a line, and a clerk gets a minute" {
   with_server(() => {
-    enter("2027-02-01")
-    expect ask("ann", "TAKE simple") == "OK 1 simple standard held"
-    _ = write_bytes("ann", "FINISH 1", 1s)
-    wait(61s)
-    expect ask("boss", "SHOW 1") == "OK 1 simple standard queued"
+    expect ask("clerk", "ENTER 2026-01-01 2026-01-02 500 0 Big") == "OK 1 complex standard queued"
+    if each(true, false) { sign_in("ann", "ann") }
+    expect ask("ann", "TAKE complex") == "OK 1 complex standard held"
+    _ = write_bytes("ann", "FINI", 10ms)
+    _ = write_bytes("clerk", "REPO", 10ms)
+    wait(58s)
+    expect not is_closed("clerk")
+    wait(2s)
+    expect is_closed("clerk")
+
+    wait(39m)
+    expect send("ann", "SH 1")
+      == "OK 1 complex standard finished received=2026-01-01 perfected=2026-01-02 pages=500 offices=0 subject=Big"
   })
 }
 
