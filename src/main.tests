@@ -858,6 +858,71 @@ test "silent connections stay while their name holds any request, and for 30 min
   })
 }
 
+// Each way that the connection "ann" can come to hold request 1.
+type Holding = unnamed | named | by_a_namesake | before_connecting | after_waiting
+
+type Pause = seconds | a_minute | an_hour
+
+test "a holder is never disconnected for silence, wherever it falls in a line" (
+  holding: Holding,
+  pieces: [(u8, Pause); 3],
+) {
+  with_server(() => {
+    if holding is :named | :by_a_namesake { sign_in("ann", "ann") }
+    match holding {
+      :unnamed | :named => enter_and_take("ann", 1)
+      :by_a_namesake | :before_connecting => {
+        sign_in("laptop", "ann")
+        enter_and_take("laptop", 1)
+      }
+      :after_waiting => post("ann", "TAKE simple")
+    }
+
+    if holding is :before_connecting { sign_in("ann", "ann") }
+    var untyped = "FINISH 1\r"
+    for i, (size, pause) in pieces {
+      piece = copy untyped.first_bytes(size % 10)
+      untyped = untyped.trim_prefix(piece)
+      _ = write_bytes("ann", piece, 10ms)
+      wait(match pause {
+        :seconds => 5s
+        :a_minute => 61s
+        :an_hour => 1h
+      })
+
+      if i == 0 and holding is :after_waiting {
+        enter("2027-02-01")
+        expect receive("ann") == "OK 1 simple standard held"
+      }
+    }
+
+    expect ask("ann", untyped) == "OK 1 simple standard finished"
+  })
+}
+
+test "a caseworker who holds nothing, or no longer does, gets only a minute partway through a line" {
+  with_server(() => {
+    name = each("-", "ann")
+    if name != "-" { sign_in("ann", name) }
+    enter_and_take("ann", 1)
+    if each(true, false) {
+      expect ask("ann", "FINISH 1") == "OK 1 simple standard finished"
+      _ = write_bytes("ann", "TA", 10ms)
+      wait(58s)
+      expect not is_closed("ann")
+      wait(2s)
+    } else {
+      _ = write_bytes("ann", "FINI", 10ms)
+      wait(5m)
+      expect not is_closed("ann")
+      expect ask("boss", "RELEASE 1 {name}") == "OK 1 simple standard queued"
+      wait(1m)
+    }
+
+    expect is_closed("ann")
+  })
+}
+
 test "a silent holder whose request is released stays connected for 30 minutes more" {
   with_server(() => {
     name = each("-", "ann")

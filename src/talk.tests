@@ -26,12 +26,12 @@ fn say(after_ms: Int, line: Str) -> Step { test_peers.send(after_ms, "{line}\n")
 
 fn entry(day: Int) -> Text { "ENTER 1970-01-01 1970-01-{day.zero_pad(2)} 1 0 Maps" }
 
-// Runs the server for a minute with these clients, and returns the replies that the caseworkers
+// Runs the server for 90 seconds with these clients, and returns the replies that the caseworkers
 // got, without their details. `answer` gives a caseworker's response to each.
 fn play(clients: [Client], answer: fn(Heard) -> List<Step>) -> List<Heard> {
   var heard = List<Heard>()
   outcome = with_peers(
-    60s,
+    90s,
     [],
     clients,
     (event, received) => {
@@ -144,6 +144,21 @@ test "a full server tells a newcomer that it's busy, and drops no holder or wait
       "300 bo: ERR busy",
       "402 ann: OK 1 simple standard queued",
       "402 waiter-0: OK 1 simple standard held",
+    ]
+}
+
+test "a full server drops no holder to make room, however slowly they type" {
+  pieces: List<Text> = each(["TURN 1\n"], ["T", "U", "R", "N 1\n"])
+  typing = pieces.map(piece => test_peers.send(80_000 / pieces.size, piece))
+  holder = client("ann", 200, "TAKE simple", [test_peers.send(100, "RE")] + typing)
+  waiting = List.filled_by(max_connections - 2, i => client("waiter-{i}", 300 + i, "TAKE complex"))
+  expect transcript(
+    [client("clerk", 100, entry(1)), holder, client("bo", 75_000, "SHOW 1")] + waiting
+  )
+    == [
+      "2 ann: OK 1 simple standard held",
+      "750 bo: ERR busy",
+      "803 ann: OK 1 simple standard queued",
     ]
 }
 
