@@ -22,6 +22,7 @@
 15. A correction changes that one date and nothing else. The request keeps its number, its track, its priority and its holder.
 16. A dead machine is given no request after 30 seconds, and keeps an unnamed caseworker's for four minutes at most.
 17. A server that says it's listening can answer.
+18. A holder whose machine is alive is never disconnected for silence, even partway through a line.
 
 ## Other rules
 - The track limits are 100 pages and 1 office.
@@ -51,6 +52,6 @@
 - On a slow disk, a `TAKE` can last longer than its seconds.
 - A `TAKE` that has sat behind other lines for over three seconds begins, and takes its place in line, only once the client's machine has acknowledged their replies.
 - Lines that are sent behind a `TAKE` run after its wait ends. A client that closes its sending side counts as gone.
-- A client is disconnected after 30 minutes in which it's silent, and neither holds nor waits for a request. A named one holds all that's held under its name. Any client is disconnected after a minute of silence partway through a line.
+- A client is disconnected after 30 minutes in which it's silent, and neither holds nor waits for a request. A named one holds all that's held under its name. Partway through a line, a client that holds nothing gets a minute. If a holder's last request is taken from them during such a pause, they're disconnected within a minute.
 - A client that lets so many replies go unread that its machine takes no more (about 100 KB) looks like a dead one. A caseworker may then be disconnected after three minutes, or after 22 seconds while they wait.
 - A request is abandoned when its unnamed holder's connection ends, or the server restarts. It goes back only once that has been saved. Until then it still shows as held, and a `TAKE` in either track waits for it. While it can't be saved, as on a full disk, a `TAKE` may be refused as `unavailable`, even if its queue is empty. A waiting caseworker who is refused loses their place in line.

@@ -59,6 +59,8 @@ A name is 1 to 32 characters from `a`–`z`, digits, `.`, `_` and `-`, and begin
 
 An unnamed caseworker is one connection, and holds one request at a time. **If the connection ends or the server restarts, that request goes back to its place.** From when the server notices, nobody is given a later request ahead of it.
 
+Anyone who holds a request may be silent for as long as they like, even partway through a line.
+
 Waiting caseworkers, named or not, are served in the order that the server read their `TAKE`s. A wait ends with its connection.
 
 A machine is *dead* when it has dropped off the network without closing its connection, as when a laptop is shut. A waiter's connection is ended within 30 seconds of that, but outlasts an outage of ten. The server can't know at once, so **a request that's handed out under a name in those 30 seconds still stays theirs,** though they were never told. `NAME` and `HELD` list it. An unnamed holder's request goes back within four minutes, and a holder who's off the network for only a minute keeps their connection. These times are Linux's, and need clients to connect directly, since a proxy would answer for a dead machine.

@@ -717,7 +717,10 @@ test "a named caseworker's requests stay theirs however their connection or the 
     match each(0..5) {
       0 => close("ann")
       1 => { expect ask("ann", too_long()) == "ERR long" }
-      2 => { _ = write_bytes("ann", "FINISH 1", 1s) }
+      2 => {
+        _ = write_bytes("ann", "FINISH 1", 1s)
+        close("ann")
+      }
       3 => start([])
       else => {
         power_loss()
@@ -897,6 +900,18 @@ test "a holder is never disconnected for silence, wherever it falls in a line" (
     }
 
     expect ask("ann", untyped) == "OK 1 simple standard finished"
+  })
+}
+
+test "a line's limit is the same for a clerk and a caseworker, however the line is split" {
+  with_server(() => {
+    if each(true, false) { sign_in("ann", "ann") }
+    (size, reply) = each((4_096, "ERR missing"), (4_097, "ERR long"))
+    line = "SHOW 1".pad_end(size) + each("\n", "\r\n")
+    split = each(0, 10, 4_096, line.size - 1)
+    early = write_bytes("ann", line[..split], 1s).bytes()
+    late = if early.is_empty() { write_bytes("ann", line[split..], 1s).bytes() } else { [] }
+    expect early + late == "{reply}\n"
   })
 }
 

@@ -83,17 +83,46 @@ pub fn handle_connection(edit connection: listener.Connection, time_zone: Zone) 
   }
 }
 
-// A caseworker may be silent for days while they work, and TCP keepalive drops a dead peer. So
-// silence only counts while they hold nothing, which a supervisor or a namesake can change.
+// A caseworker may be silent for days while they work, even partway through a line, and TCP drops a
+// dead peer. So silence only counts while they hold nothing, which a supervisor or a namesake can
+// change.
 fn next_line(edit connection: listener.Connection, sender: Sender) -> List<u8> {
-  var silence = 0s
+  var silence = 0s, typed = List<u8>()
   loop {
-    return connection.read_line(max_line_size) catch :idle {
-      if connection.buffered_size() > 0 { fail listener.EndReason.idle }  // It stalled mid-line.
-      silence = if may_be_holding(sender) { 0s } else { silence + connection.idle_timeout }
-      if silence >= options.idle_timeout { fail listener.EndReason.idle }
+    return read_line(edit connection, edit typed) catch :idle {
+      if may_be_holding(sender) {
+        silence = 0s
+        continue
+      }
+
+      is_mid_line = typed.size + connection.buffered_size() > 0
+      silence += connection.idle_timeout
+      if is_mid_line or silence >= options.idle_timeout { fail listener.EndReason.idle }
       continue
     }
+  }
+}
+
+// When slots or memory are short, the listener drops clients that are slow partway through a line.
+// So the start of a caseworker's line is moved to `typed`, which makes them look merely idle.
+fn read_line(edit connection: listener.Connection, edit typed: List<u8>) -> List<u8> {
+  if not is_caseworker(connection) { return connection.read_line(max_line_size) }
+
+  loop {
+    (piece, rest) = connection.buffered().cut('\n')
+    is_whole = rest is not none
+    typed.extend(piece)
+    connection.skip(piece.size)
+
+    line = typed.strip_suffix("\r") else typed
+    if line.size > max_line_size { fail listener.EndReason.too_long }
+    if is_whole {
+      _ = connection.read_until('\n', 0)
+      return line
+    }
+
+    connection.mark_idle()
+    connection.fill_buffer()
   }
 }
 
@@ -163,6 +192,10 @@ fn respond(
 fn treat_as_caseworker(edit connection: listener.Connection) {
   connection.idle_timeout = recheck_interval
   connection.write_timeout = keepalive.Patience.holding.limit
+}
+
+fn is_caseworker(connection: listener.Connection) -> Bool {
+  connection.idle_timeout == recheck_interval
 }
 
 spec fn is_credible(date: Date, today: Date) -> Bool { date.year >= 1900 and date <= today }
