@@ -5,7 +5,7 @@ import tasks
 import time { Date }
 import server/scenarios {
   becomes_true, checkpoint, close, kill, move_clock, power_loss, send_sigterm, set_disk_fault,
-  start, wait, write_bytes, write_file,
+  start, wait, write_bytes, write_bytes_until, write_file,
 }
 import ./model { Alias, File, Model, Step, Worker, head_start }
 import ./request { Intake, Track }
@@ -396,6 +396,33 @@ test "a shutdown tells a waiting caseworker, and doesn't wait for them" {
     expect since.exit_codes() == [0]
     expect checkpoint().at - since.at < 2_000
     expect receive("ann") == "ERR stopping"
+  })
+}
+
+// Sends the lines all at once, and returns the replies that come before the connection ends.
+fn pipe_in(connection: Str, lines: Str) -> List<Text> {
+  replies = write_bytes_until(connection, lines, 1m, _ => false).bytes().utf8_lossy()
+  replies.lines().map(reply => brief(reply))
+}
+
+fn send_sigterm_after(delay: Duration) {
+  wait(delay)
+  send_sigterm()
+}
+
+test "a shutdown confirms each line that it saved, and runs no later one" {
+  with_server(() => {
+    set_disk_fault(:slow(10ms))
+    (replies, _) = tasks.all(
+      () => pipe_in("clerk", "ENTER 2026-01-01 2026-01-02 5 0 Flood maps\n".repeat(1_000)),
+      () => send_sigterm_after(500ms),
+    )
+
+    saved = replies.size - 1
+    expect replies.last() == "ERR stopping" and saved > 0
+    expect replies[..saved] == List.filled_by(saved, i => "OK {i + 1} simple standard queued")
+    start([])
+    expect ask("boss", "REPORT simple").starts_with("OK length={saved} ")
   })
 }
 
