@@ -426,6 +426,50 @@ test "a shutdown confirms each line that it saved, and runs no later one" {
   })
 }
 
+// What a client has piped in when the server is stopped. Every line would get an OK in time.
+type Batch = entries | entries_by_name | takes_by_name | one_take
+
+table SyncTime | duration: Duration {
+  ordinary     | 10ms
+  slow         | 300ms
+  very_slow    | 1.9s
+}
+
+test "whatever its clients are doing, a shutdown leaves none of them in doubt" (
+  batches: [Batch; 6],
+  sync: SyncTime,
+  delay: u8,
+) {
+  with_server(() => {
+    for _ in 0..5 { enter("2027-02-01") }
+    expect ask("leaver", "TAKE simple") == "OK 1 simple standard held"
+    set_disk_fault(:slow(sync.duration))
+    entries = "ENTER 2027-01-01 2027-01-01 500 0 Emails\n".repeat(500)
+    (heard, _) = tasks.all(
+      () => tasks.map_index(batches.size, i => pipe_in("client-{i}", match batches[i] {
+        :entries => entries
+        :entries_by_name => "NAME w{i}\n{entries}"
+        :takes_by_name => "NAME w{i}\n{"TAKE simple\n".repeat(10)}"
+        :one_take => "TAKE simple\n"
+      })),
+      () => send_sigterm_after(50ms + sync.duration * Int(delay) / 64),
+    )
+
+    var entered = 0, held = 0
+    for i, replies in heard {
+      expect replies.last() == "ERR stopping"
+      expect replies[..replies.size - 1].all(reply => reply.starts_with("OK "))
+      entered += replies.count(reply => reply.ends_with(" queued"))
+      if batches[i] is :takes_by_name { held += replies.count(reply => reply.ends_with(" held")) }
+    }
+
+    set_disk_fault(:ok)
+    start([])
+    expect ask("boss", "REPORT complex").starts_with("OK length={entered} ")
+    expect ask("boss", "REPORT simple").starts_with("OK length={5 - held} ")
+  })
+}
+
 test "today is the date in the server's time zone" {
   scenarios.run(main, settings: ["--listen", "127.0.0.1:8090", "TZ=HST10"], () => {
     expect ask("clerk", "ENTER 2027-03-01 - 1 0 Maps") == "ERR future"
