@@ -87,6 +87,8 @@ But `unknown` closes a connection that hasn't yet had an `OK`, and none of its l
 
 Any connection is closed after `long` (the line is over 4,096 bytes), `busy` (there are too many connections), `stopping` (the server is shutting down) and `unconfirmed` (the disk failed). After `unconfirmed`, or no reply, a change may or may not have been saved, so look before you send it again.
 
+At a shutdown, each line that was saved gets its `OK`. Then comes `ERR stopping`, and neither that line nor any later one has changed anything, so they can be sent again. A shutdown can give `unconfirmed` or `unavailable` only where a single save takes seconds.
+
 ## What's proved
 
 **The office's rules,** for every command and query on the saved state (src/state.stet, src/office.stet, src/queue.stet, src/caseloads.stet, src/roster.stet and src/request.stet). They cover what a command does once it reaches the requests. Turning a line into the right command, getting it there and wording its reply are only tested, except as "Lines and dates" says below.
@@ -108,6 +110,7 @@ Any connection is closed after `long` (the line is over 4,096 bytes), `busy` (th
 - No line records a received or perfected date that's before 1900, or after today. A `taken` date is the day that the server last read from its clock before handing the request out. Working out today's date is only tested, and so is that good dates are accepted.
 - `TAKE`, `FINISH` and `RETURN` act only for the caseworker who sent them. No line changes a name that a connection has given, and a refused line gives it none. That `NAME` gives the connection that name, so that its requests outlast it, is only tested.
 - Just before each try to take a request, the server looks at the connection, and goes on only if it isn't broken. That a dead machine's connection breaks, and how soon, is only tested.
+- Before each change that a line asks for, the server looks, and goes on only if it isn't stopping. That a change which had begun then gets its reply is only tested.
 - A line that can't be parsed is refused with the parser's reason, and neither reads nor changes any request. Which lines those are is only tested.
 - Once a connection has had an `OK`, a typo or an ordinary refusal doesn't end it. That's only partly proved: the server never closes it in the normal way, except after `unconfirmed`. The server can also drop it with an error, as for `long`, `stopping` or a timeout, and that a typo never causes such an error is only tested.
 

@@ -40,7 +40,9 @@ pub fn watch_waiter(socket: net.ConnId) -> Watch {
   if runtime.read(:since_received_ms) is some(ms) and ms > max_unheard_ms {
     while Net.unacked_bytes(socket) > 0 {
       fail_if_broken(socket)
-      if tasks.sleep(acknowledgment_poll) is not :woke { fail listener.EndReason.draining }
+      if listener.is_stopping() or tasks.sleep(acknowledgment_poll) is not :woke {
+        fail listener.EndReason.draining
+      }
     }
   }
 

@@ -22,7 +22,9 @@ const recheck_interval = 1m
 pub const options: listener.Options = listener.Options {
   idle_timeout: 30m,
   read_timeout: 1m,
-  shutdown_timeout: 4s,
+
+  // A change that has begun may wait for one save and then its own. This allows two seconds each.
+  shutdown_timeout: 5s,
   files_per_connection: 0,
 
   // The listener shares half of the memory among its connections, but the requests may fill 70% of
@@ -62,6 +64,7 @@ pub fn handle_connection(edit connection: listener.Connection, time_zone: Zone) 
   loop {
     connection.mark_idle()  // A shutdown doesn't wait for a connection that is between requests.
     line = next_line(edit connection, sender)
+    fail_if_stopping()
     today = engine.today(time_zone)
     reply = {
       confirmation = respond(edit connection, edit sender, line, today, time_zone)
@@ -77,6 +80,7 @@ pub fn handle_connection(edit connection: listener.Connection, time_zone: Zone) 
         error.Error(failure) => {
           Log.line("the saved state is unavailable: {failure}")
           if not failure.had_no_effect() { return connection.send("ERR unconfirmed\n") }
+          fail_if_stopping()  // It may have been the shutdown that cut the call short.
           "ERR unavailable"
         }
       }
@@ -84,6 +88,12 @@ pub fn handle_connection(edit connection: listener.Connection, time_zone: Zone) 
 
     connection.send("{reply}\n")
   }
+}
+
+// The listener would go on with the lines that have arrived until its time ran out, which would be
+// partway through a save.
+fn fail_if_stopping() {
+  if listener.is_stopping() { fail listener.EndReason.draining }
 }
 
 // A caseworker may be silent for days while they work, even partway through a line, and TCP drops a
@@ -262,12 +272,10 @@ fn try_from_doorway(socket: net.ConnId, sender: Sender, track: Track, time_zone:
 
 // Returns none if another caseworker got there first, so that this one goes on waiting.
 fn try_to_take(socket: net.ConnId, sender: Sender, track: Track, time_zone: Zone) -> Attempt? {
-  request = engine.take_next(
-    sender.caseworker(),
-    track,
-    time_zone,
-    () => keepalive.fail_if_broken(socket),
-  ) catch e {
+  request = engine.take_next(sender.caseworker(), track, time_zone, () => {
+    fail_if_stopping()
+    keepalive.fail_if_broken(socket)
+  }) catch e {
     return match e {
       Refusal(:empty) => none
       Refusal(refusal) => :refused(refusal)
