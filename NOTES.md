@@ -1,7 +1,6 @@
 # Notes
 
 ## Open questions
-- **Should a correction that puts a request's dates in the wrong order be refused?** The ticket on `CORRECT` lists no such refusal, but SPEC.md and rule 5 forbid those dates. So it gets `ERR early`, and a clerk who mistyped both dates may have to correct the other one first.
 - **Should a named caseworker who holds requests, and waits for another, keep their connection through a minute's outage?** The ticket on dead machines says that a holder does, but also that a wait ends within 30 seconds. The server only learns of an outage when the connection breaks, so the wait's limit wins. They keep their requests, and have to connect again.
 
 ## Rules that must always hold
@@ -44,7 +43,6 @@
 - Commands are in capitals. A line isn't a command if it's blank, or if its first word is anything else, even bytes that aren't UTF-8. A command with such bytes in an argument gets `ERR syntax`.
 - A line's arguments are checked from left to right, so where both dates are bad, the received date decides. `past` and `future` come before `missing`, `perfected`, `finished` and `incomplete`, and `early` comes last.
 - A request that was saved with a date before 1900 keeps its dates and its place until it's corrected.
-- Sending the same `ENTER` twice makes two requests.
 - Finished requests are kept for good, so `SHOW` still finds them, and full memory is cured by giving the server more.
 - When memory is nearly full, `ENTER` and `PERFECT` are refused, even where they would have got `early`, `missing` or `perfected`, and a named `TAKE` is refused if at least 1,000 requests are held. The other commands go on. A client that has sent thousands of lines ahead of its replies may then be disconnected.
 - Memory counts as full once there's only room left to hold 1,000 requests, to return all that's held and to expedite or correct all that's queued or held. It holds about 2,500 short queued requests for each megabyte.

@@ -51,7 +51,7 @@ Each command is one line, and gets one line in reply. Here `>` marks what a clie
 | `HELD track [after]` | Counts the track's held requests, and lists the first 50 in number order as `number:name:taken`, leaving out numbers up to and including `after`. An unnamed holder is `-` |
 | `RELEASE number name` | Puts a request back at its place in the queue, if `name` holds it. Write `-` for an unnamed holder. The holder stays connected, and isn't told |
 
-**Careful: sending `RELEASE number -` twice can take the request from the next caseworker,** since `-` fits any unnamed holder.
+**Careful: sending `RELEASE number -` twice can take the request from the next caseworker,** since `-` fits any unnamed holder. **A second `RELEASE 1 ann` also takes the request again if Ann has retaken it,** as she will at her next `TAKE` if it's still first.
 
 A corrected request moves at once to the place that the right date would have given it. If it's held, it stays with its holder, who isn't told, and takes that place if it goes back. A correction that would leave a request perfected before it was received gets `ERR early`. So to move both dates later, correct `perfected` first, and to move both earlier, correct `received` first.
 
@@ -86,6 +86,8 @@ A refusal is `ERR` and a word. These change nothing, and leave the connection op
 But `unknown` closes a connection that hasn't yet had an `OK`, and none of its later lines run, since it may be speaking another protocol.
 
 Any connection is closed after `long` (the line is over 4,096 bytes), `busy` (there are too many connections), `stopping` (the server is shutting down) and `unconfirmed` (the disk failed). After `unconfirmed`, or no reply, a change may or may not have been saved, so look before you send it again.
+
+**Sending an `ENTER` twice makes two requests, and neither can be withdrawn.** To look for one that got no answer, start from the last number that you were given, or 0, and `SHOW` each higher number in turn until you get `ERR missing`. Requests are numbered in order with no gaps, so if none of those has your dates and subject, it wasn't saved.
 
 At a shutdown, each line that was saved gets its `OK`. Then comes `ERR stopping`, and neither that line nor any later one has changed anything, so they can be sent again. A shutdown can give `unconfirmed` or `unavailable` only where a single save takes seconds.
 
