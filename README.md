@@ -111,8 +111,8 @@ At a shutdown, each line that was saved gets its `OK`. Then comes `ERR stopping`
 
 - No line records a received or perfected date that's before 1900, or after today. A `taken` date is the day that the server last read from its clock before handing the request out. Working out today's date is only tested, and so is that good dates are accepted.
 - `TAKE`, `FINISH` and `RETURN` act only for the caseworker who sent them. No line changes a name that a connection has given, and a refused line gives it none. That `NAME` gives the connection that name, so that its requests outlast it, is only tested.
-- Just before each try to take a request, the server looks at the connection, and goes on only if it isn't broken. That a dead machine's connection breaks, and how soon, is only tested.
-- Before each change that a line asks for, the server looks, and goes on only if it isn't stopping. That a change which had begun then gets its reply is only tested.
+- No request is taken if the server's latest look at a connection found it broken. That it looks at the right one in time, and that a dead machine's connection breaks, is only tested.
+- No line begins a change unless the server, when it last looked, wasn't stopping. That it looks often enough, and that a change which had begun gets its reply, is only tested.
 - A line that can't be parsed is refused with the parser's reason, and neither reads nor changes any request. Which lines those are is only tested.
 - Once a connection has had an `OK`, a typo or an ordinary refusal doesn't end it. That's only partly proved: the server never closes it in the normal way, except after `unconfirmed`. The server can also drop it with an error, as for `long`, `stopping` or a timeout, and that a typo never causes such an error is only tested.
 

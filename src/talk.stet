@@ -48,7 +48,7 @@ pub fn handle_connection(edit connection: listener.Connection, time_zone: Zone) 
     if command is :take_next(_, _) { last Net.peek(_) returned state and state is not :broken }
   }
 
-  // No change is begun once it has seen that the server is stopping, and it looks before each line.
+  // No change is begun unless it last found that the server wasn't stopping.
   claim before engine.execute(_) { last listener.is_stopping() returned false }
 
   // Once it has said OK, the only refusal that makes it hang up is a change that's in doubt.
