@@ -9,43 +9,12 @@ import server/scenarios {
 }
 import ./model { Alias, File, Model, Step, Worker, head_start }
 import ./request { Intake, Track }
+import ./scenes/helpers {
+  ask, brief, enter, enter_and_take, expect_matches, give_name, is_closed, post, receive, send,
+  set_date, too_long, with_server, with_stopped_server,
+}
 
 with scenarios
-
-fn with_server(scenario: fn()) {
-  scenarios.run(main, settings: ["--listen", "127.0.0.1:8090"], scenario)
-}
-
-// Sends a line on the named connection, which stays open, and returns the reply. That's empty if
-// none comes within two seconds.
-fn send(connection: Str, line: Str) -> Text {
-  write_bytes(connection, "{line}\n", 2s).bytes().utf8_lossy().trim_end()
-}
-
-// Sends a line, and returns the reply without its details, as in "OK 1 simple standard queued".
-fn ask(connection: Str, line: Str) -> Text { brief(send(connection, line)) }
-
-// Sends a line whose reply can't have come yet.
-fn post(connection: Str, line: Str) {
-  expect write_bytes(connection, "{line}\n", 10ms).bytes().is_empty()
-}
-
-fn too_long() -> Text { "SHOW {"1".repeat(5_000)}" }
-
-fn brief(reply: Str) -> Text { reply.cut_text(" received=").0 }
-
-fn receive(connection: Str) -> Text {
-  brief(write_bytes(connection, "", 2s).bytes().utf8_lossy().trim_end())
-}
-
-// Enters a simple request that was perfected on that date.
-fn enter(perfected: Str) {
-  expect ask("clerk", "ENTER 2027-01-01 {perfected} 1 0 Maps").ends_with(" simple standard queued")
-}
-
-fn sign_in(connection: Str, name: Str) {
-  expect send(connection, "NAME {name}").starts_with("OK name={name} holds=")
-}
 
 test "a clerk enters a request, and anyone can look it up" {
   with_server(() => {
@@ -73,7 +42,7 @@ test "a request is perfected once, and not before it was received" {
 
 test "a date before 1900 is refused ahead of the office's own refusals, and changes nothing" {
   with_server(() => {
-    move_clock(24h * -53)  // It's now 2027-01-07.
+    set_date("2027-01-07")
     for date in ["2026-12-04", "2026-12-10"] {
       expect ask("ann", "ENTER 2026-12-01 {date} 5 0 Maps").starts_with("OK ")
     }
@@ -313,17 +282,17 @@ test "a silent client is disconnected, unless it holds a request" {
     expect ask("ann", "TAKE simple") == "OK 1 simple standard held"
     expect ask("ann", "RETURN 2") == "ERR missing"
     wait(24h)
-    expect write_bytes("clerk", "", 1s).is_closed()
+    expect is_closed("clerk")
     expect ask("ann", "FINISH 1") == "OK 1 simple standard finished"
     wait(31m)
-    expect write_bytes("ann", "", 1s).is_closed()
+    expect is_closed("ann")
   })
 }
 
 test "a holder may pause partway through a line, and a clerk gets a minute" {
   with_server(() => {
     expect ask("clerk", "ENTER 2026-01-01 2026-01-02 500 0 Big") == "OK 1 complex standard queued"
-    if each(true, false) { sign_in("ann", "ann") }
+    if each(true, false) { give_name("ann", "ann") }
     expect ask("ann", "TAKE complex") == "OK 1 complex standard held"
     _ = write_bytes("ann", "FINI", 10ms)
     _ = write_bytes("clerk", "REPO", 10ms)
@@ -471,7 +440,7 @@ test "whatever its clients are doing, a shutdown leaves none of them in doubt" (
 }
 
 test "today is the date in the server's time zone" {
-  scenarios.run(main, settings: ["--listen", "127.0.0.1:8090", "TZ=HST10"], () => {
+  with_server(variables: ["TZ=HST10"], () => {
     expect ask("clerk", "ENTER 2027-03-01 - 1 0 Maps") == "ERR future"
     expect ask("clerk", "ENTER 2027-02-28 - 1 0 Maps") == "OK 1 simple standard incomplete"
   })
@@ -597,7 +566,7 @@ fn save_mistyped_request() {
 }
 
 test "a request that was saved with a date before 1900 keeps its dates and its place" {
-  scenarios.run(main, autostart: false, settings: ["--listen", "127.0.0.1:8090"], () => {
+  with_stopped_server(() => {
     scenarios.main_host().run_function(() => save_mistyped_request())
     start([])
     expect send("ann", "TAKE simple")
@@ -620,12 +589,12 @@ fn write_old_data() {
 }
 
 test "data that was saved by the build from before names still opens" {
-  scenarios.run(main, autostart: false, settings: ["--listen", "127.0.0.1:8090"], () => {
+  with_stopped_server(() => {
     write_old_data()
     start([])
-    move_clock(24h * -53)  // It's now 2027-01-07.
+    set_date("2027-01-07")
     expect send("boss", "HELD simple") == "OK count=0"
-    sign_in("ann", "ann")
+    give_name("ann", "ann")
     expect send("ann", "TAKE simple")
       == "OK 1 simple standard held received=2026-12-01 perfected=2026-12-04 pages=5 offices=0 holder=ann taken=2027-01-07 subject=Maps"
   })
@@ -752,20 +721,7 @@ test "whatever fails while a snapshot is saved or loaded, the office is as it wa
   })
 }
 
-// After `ERR unconfirmed`, or no reply, a change may or may not have been made.
-fn expect_matches(reply: Str, was_made: Bool) {
-  if reply is not "" | "ERR unconfirmed" { expect was_made == reply.starts_with("OK ") }
-}
-
 // ## Names
-
-// Enters that many simple requests, which the connection then takes.
-fn enter_and_take(connection: Str, count: Int) {
-  for _ in 0..count {
-    enter("2027-02-01")
-    expect ask(connection, "TAKE simple").ends_with(" held")
-  }
-}
 
 test "a refused NAME changes nothing, and an accepted one counts as an OK" {
   with_server(() => {
@@ -782,7 +738,7 @@ test "a refused NAME changes nothing, and an accepted one counts as an OK" {
 
 test "a named caseworker's requests stay theirs however their connection or the server ends" {
   with_server(() => {
-    sign_in("ann", "ann")
+    give_name("ann", "ann")
     enter_and_take("ann", 2)
     held = send("ann", "SHOW 1")
     match each(0..5) {
@@ -812,7 +768,7 @@ test "a named caseworker's requests stay theirs however their connection or the 
 
 test "a request is taken on the day that it's handed out, even if the wait began earlier" {
   with_server(() => {
-    sign_in("ann", "ann")
+    give_name("ann", "ann")
     post("ann", "TAKE simple")
     move_clock(48h)
     enter("2027-02-01")
@@ -828,7 +784,7 @@ test "a request is taken on the day that it's handed out, even if the wait began
 test "a waiter whose caseworker has reached ten is refused at its turn, and the next is served" {
   with_server(() => {
     for (connection, name) in [("ann", "ann"), ("laptop", "ann"), ("bo", "bo")] {
-      sign_in(connection, name)
+      give_name(connection, name)
     }
 
     enter_and_take("ann", 9)
@@ -848,7 +804,7 @@ test "a waiter whose caseworker has reached ten is refused at its turn, and the 
 
 test "a waiter keeps its place if its caseworker has room again by its turn" {
   with_server(() => {
-    for connection in ["ann", "laptop"] { sign_in(connection, "ann") }
+    for connection in ["ann", "laptop"] { give_name(connection, "ann") }
     enter_and_take("ann", 9)
     for waiter in ["laptop", "bo"] { post(waiter, "TAKE complex") }
     enter_and_take("ann", 1)
@@ -862,7 +818,7 @@ test "a waiter keeps its place if its caseworker has room again by its turn" {
 
 test "a named caseworker's wait ends with its connection" {
   with_server(() => {
-    sign_in("ann", "ann")
+    give_name("ann", "ann")
     for waiter in ["ann", "bo"] { post(waiter, "TAKE simple") }
     close("ann")
     enter("2027-02-01")
@@ -872,7 +828,7 @@ test "a named caseworker's wait ends with its connection" {
 
 test "connections with one name that ask at once get no more than ten between them" {
   with_server(() => {
-    for i in 0..4 { sign_in("ann-{i}", "ann") }
+    for i in 0..4 { give_name("ann-{i}", "ann") }
     enter_and_take("ann-0", 8)
     for _ in 0..4 { enter("2027-02-01") }
     replies = simulate(only: [], () => tasks.map_index(4, i => ask("ann-{i}", "TAKE simple")))
@@ -884,7 +840,7 @@ test "connections with one name that ask at once get no more than ten between th
 test "HELD lists 50 requests at a time" {
   with_server(() => {
     for i in 0..6 {
-      sign_in("w{i}", "w{i}")
+      give_name("w{i}", "w{i}")
       enter_and_take("w{i}", 10)
       close("w{i}")
     }
@@ -899,7 +855,7 @@ test "HELD lists 50 requests at a time" {
 test "a released request goes back to its place, and its holder is told nothing and has room" {
   with_server(() => {
     (name, count) = each(("-", 1), ("ann", 10))
-    if name != "-" { sign_in("ann", name) }
+    if name != "-" { give_name("ann", name) }
     enter_and_take("ann", count)
     for date in ["2027-02-01", "2027-01-31"] { enter(date) }
     expect ask("boss", "RELEASE 1 {if name == "-" { "ann" } else { "-" }}") == "ERR unheld"
@@ -913,12 +869,10 @@ test "a released request goes back to its place, and its holder is told nothing 
   })
 }
 
-fn is_closed(connection: Str) -> Bool { write_bytes(connection, "", 1s).is_closed() }
-
 test "silent connections stay while their name holds any request, and for 30 minutes after" {
   with_server(() => {
-    for connection in ["ann", "laptop"] { sign_in(connection, "ann") }
-    sign_in("bo", "bo")
+    for connection in ["ann", "laptop"] { give_name(connection, "ann") }
+    give_name("bo", "bo")
     enter_and_take("ann", 2)
     expect ask("ann", "FINISH 1") == "OK 1 simple standard finished"
     wait(2h)
@@ -942,17 +896,17 @@ test "a holder is never disconnected for silence, wherever it falls in a line" (
   pieces: [(u8, Pause); 3],
 ) {
   with_server(() => {
-    if holding is :named | :by_a_namesake { sign_in("ann", "ann") }
+    if holding is :named | :by_a_namesake { give_name("ann", "ann") }
     match holding {
       :unnamed | :named => enter_and_take("ann", 1)
       :by_a_namesake | :before_connecting => {
-        sign_in("laptop", "ann")
+        give_name("laptop", "ann")
         enter_and_take("laptop", 1)
       }
       :after_waiting => post("ann", "TAKE simple")
     }
 
-    if holding is :before_connecting { sign_in("ann", "ann") }
+    if holding is :before_connecting { give_name("ann", "ann") }
     var untyped = "FINISH 1\r"
     for i, (size, pause) in pieces {
       piece = copy untyped.first_bytes(size % 10)
@@ -976,7 +930,7 @@ test "a holder is never disconnected for silence, wherever it falls in a line" (
 
 test "a line's limit is the same for a clerk and a caseworker, however the line is split" {
   with_server(() => {
-    if each(true, false) { sign_in("ann", "ann") }
+    if each(true, false) { give_name("ann", "ann") }
     (size, reply) = each((4_096, "ERR missing"), (4_097, "ERR long"))
     line = "SHOW 1".pad_end(size) + each("\n", "\r\n")
     split = each(0, 10, 4_096, line.size - 1)
@@ -989,7 +943,7 @@ test "a line's limit is the same for a clerk and a caseworker, however the line 
 test "a caseworker who holds nothing, or no longer does, gets only a minute partway through a line" {
   with_server(() => {
     name = each("-", "ann")
-    if name != "-" { sign_in("ann", name) }
+    if name != "-" { give_name("ann", name) }
     enter_and_take("ann", 1)
     if each(true, false) {
       expect ask("ann", "FINISH 1") == "OK 1 simple standard finished"
@@ -1012,7 +966,7 @@ test "a caseworker who holds nothing, or no longer does, gets only a minute part
 test "a silent holder whose request is released stays connected for 30 minutes more" {
   with_server(() => {
     name = each("-", "ann")
-    if name != "-" { sign_in("ann", name) }
+    if name != "-" { give_name("ann", name) }
     enter_and_take("ann", 1)
     wait(each(29m, 2h))
     expect ask("new boss", "RELEASE 1 {name}") == "OK 1 simple standard queued"
@@ -1025,7 +979,7 @@ test "a silent holder whose request is released stays connected for 30 minutes m
 
 test "a caseworker who has been silent can still wait for hours, and is told why they're cut off" {
   with_server(() => {
-    sign_in("ann", "ann")
+    give_name("ann", "ann")
     wait(5m)
     post("ann", "TAKE simple")
     wait(2h)
@@ -1073,7 +1027,7 @@ test "short memory refuses a named TAKE only while 1,000 requests are held, and 
 
 test "of a FINISH and two RELEASEs that come at once, just one succeeds" {
   with_server(() => {
-    for name in ["ann", "bo"] { sign_in(name, name) }
+    for name in ["ann", "bo"] { give_name(name, name) }
     enter_and_take("ann", 1)
     post("bo", "TAKE simple")
     lines = [("ann", "FINISH 1"), ("boss", "RELEASE 1 ann"), ("deputy", "RELEASE 1 ann")]
@@ -1088,7 +1042,7 @@ test "of a FINISH and two RELEASEs that come at once, just one succeeds" {
 
 test "whatever fails, a named caseworker holds what they were told, and a release lasts" {
   with_server(() => {
-    sign_in("ann", "ann")
+    give_name("ann", "ann")
     enter_and_take("ann", 2)
     enter("2027-02-01")
     (taken, released) = simulate(() => {
@@ -1107,7 +1061,7 @@ test "whatever fails, a named caseworker holds what they were told, and a releas
 
 test "a caseload outlasts its connection and a crash, and a supervisor sees and releases it" {
   with_server(() => {
-    move_clock(24h * -53)  // It's now 2027-01-07.
+    set_date("2027-01-07")
     for intake in [
       "2026-11-02 2026-11-05 900 3 Police contracts",
       "2026-11-01 2026-11-03 300 0 Budget emails",
@@ -1153,7 +1107,7 @@ test "a caseload outlasts its connection and a crash, and a supervisor sees and 
     expect send("boss", "RELEASE 2") == "ERR syntax"
     expect send("boss", "RELEASE 2 ann")
       == "OK 2 complex standard queued {budget} subject=Budget emails"
-    sign_in("bo", "bo")
+    give_name("bo", "bo")
     expect ask("bo", "TAKE complex") == "OK 2 complex standard held"
     expect send("boss", "RELEASE 2 ann") == "ERR unheld"
     expect send("laptop", "FINISH 2") == "ERR unheld"
@@ -1174,7 +1128,7 @@ test "a caseload outlasts its connection and a crash, and a supervisor sees and 
 
 test "a clerk corrects the dates of queued, held and incomplete requests, and that outlasts a crash" {
   with_server(() => {
-    move_clock(24h * -53)  // It's now 2027-01-07.
+    set_date("2027-01-07")
     for intake in [
       "2026-11-02 2026-11-05 40 1 Harbor permits",
       "2016-12-01 2016-12-04 5 0 Flood maps",
@@ -1196,7 +1150,7 @@ test "a clerk corrects the dates of queued, held and incomplete requests, and th
 
     expect send("clerk", "CORRECT 3 perfected 2026-11-28")
       == "OK 3 simple standard queued received=2026-11-20 perfected=2026-11-28 pages=10 offices=0 subject=Bus contracts"
-    sign_in("ann", "ann")
+    give_name("ann", "ann")
     for number in [1, 3] {
       expect ask("ann", "TAKE simple") == "OK {number} simple standard held"
     }
@@ -1234,7 +1188,7 @@ test "a clerk corrects the dates of queued, held and incomplete requests, and th
     start([])
     expect send("bo", "SHOW 4") == leases
     expect send("bo", "REPORT simple") == "OK length=2 oldest=3 age_days=34"
-    sign_in("bo", "bo")
+    give_name("bo", "bo")
     expect ask("bo", "TAKE simple") == "OK 4 simple expedited held"
     expect ask("bo", "TAKE simple") == "OK 3 simple standard held"
   })
@@ -1262,7 +1216,7 @@ test "no correction leaves a request perfected before it was received" {
 test "a corrected request stays with its holder, who is told nothing, and goes back to its new place" {
   with_server(() => {
     name = each("-", "ann")
-    if name != "-" { sign_in("ann", name) }
+    if name != "-" { give_name("ann", name) }
     enter_and_take("ann", 1)
     for date in ["2027-02-02", "2027-02-04"] { enter(date) }
     move_clock(24h)
@@ -1276,7 +1230,7 @@ test "a corrected request stays with its holder, who is told nothing, and goes b
       expect ask("boss", "RELEASE 1 {name}") == "OK 1 simple standard queued"
     }
 
-    sign_in("bo", "bo")
+    give_name("bo", "bo")
     for number in [2, 1, 3] {
       expect ask("bo", "TAKE simple") == "OK {number} simple standard held"
     }
@@ -1284,7 +1238,7 @@ test "a corrected request stays with its holder, who is told nothing, and goes b
 }
 
 test "a request that was saved with dates before 1900 can be corrected, a date at a time" {
-  scenarios.run(main, autostart: false, settings: ["--listen", "127.0.0.1:8090"], () => {
+  with_stopped_server(() => {
     scenarios.main_host().run_function(() => save_mistyped_request())
     start([])
     expect ask("clerk", "CORRECT 2 received 2026-12-01") == "ERR early"
