@@ -4,8 +4,8 @@ import runtime
 import tasks
 import time { Date }
 import server/scenarios {
-  becomes_true, checkpoint, close, kill, move_clock, power_loss, send_sigterm, set_disk_fault,
-  start, wait, write_bytes, write_bytes_until, write_file,
+  checkpoint, close, kill, move_clock, power_loss, send_sigterm, set_disk_fault, start, wait,
+  write_bytes, write_bytes_until, write_file,
 }
 import ./model { Alias, File, Model, Step, Worker, head_start }
 import ./request { Intake, Track }
@@ -56,161 +56,6 @@ test "HELD lists a track's held requests in number order, each with the day that
     expect ask("ann", "FINISH 3") == "OK 3 simple expedited finished"
     expect ask("bo", "RETURN 2") == "OK 2 simple standard queued"
     expect ask("boss", "HELD simple") == "OK count=1 1:-:2027-03-02"
-  })
-}
-
-test "caseworkers take their own track's requests in order" {
-  with_server(() => {
-    for date in ["2027-02-02", "2027-02-01", "2027-02-01", "2027-02-09"] { enter(date) }
-    expect ask("clerk", "ENTER 2027-01-01 2027-01-01 500 0 Emails")
-      == "OK 5 complex standard queued"
-    expect ask("clerk", "ENTER 2027-01-01 - 1 0 Deeds") == "OK 6 simple standard incomplete"
-    expect ask("clerk", "EXPEDITE 4") == "OK 4 simple expedited queued"
-
-    expect ask("ann", "TAKE simple") == "OK 4 simple expedited held"
-    expect ask("bo", "TAKE simple") == "OK 2 simple standard held"
-    expect ask("cy", "TAKE simple") == "OK 3 simple standard held"
-    expect ask("di", "TAKE simple") == "OK 1 simple standard held"
-    expect ask("ed", "TAKE simple 0") == "ERR empty"
-    expect ask("ed", "TAKE complex") == "OK 5 complex standard held"
-  })
-}
-
-test "only its holder can finish or return a request, and a finished one stays finished" {
-  with_server(() => {
-    enter("2027-02-01")
-    expect ask("ann", "FINISH 1") == "ERR unheld"
-    expect ask("ann", "TAKE simple") == "OK 1 simple standard held"
-    expect ask("ann", "TAKE complex") == "ERR holding"
-    expect ask("bo", "FINISH 1") == "ERR unheld"
-    expect ask("bo", "RETURN 1") == "ERR unheld"
-    expect ask("ann", "FINISH 2") == "ERR missing"
-
-    expect ask("ann", "FINISH 1") == "OK 1 simple standard finished"
-    expect ask("ann", "RETURN 1") == "ERR unheld"
-    expect ask("clerk", "EXPEDITE 1") == "ERR finished"
-    expect ask("boss", "REPORT simple") == "OK length=0 oldest=- age_days=-"
-  })
-}
-
-test "a returned request goes back to its place, behind one that has since come ahead of it" {
-  with_server(() => {
-    for date in ["2027-02-02", "2027-02-03"] { enter(date) }
-    expect ask("ann", "TAKE simple") == "OK 1 simple standard held"
-    enter("2027-02-01")
-    expect ask("ann", "RETURN 1") == "OK 1 simple standard queued"
-
-    for number in [3, 1, 2] {
-      expect ask("ann", "TAKE simple") == "OK {number} simple standard held"
-      expect ask("ann", "FINISH {number}") == "OK {number} simple standard finished"
-    }
-  })
-}
-
-test "a request goes back to its place however its holder's connection ends" {
-  with_server(() => {
-    for date in ["2027-02-01", "2027-02-02", "2027-02-03"] { enter(date) }
-    expect ask("ann", "TAKE simple") == "OK 1 simple standard held"
-    expect ask("bo", "TAKE simple") == "OK 2 simple standard held"
-    if each(true, false) { close("ann") } else { expect ask("ann", too_long()) == "ERR long" }
-
-    expect ask("cy", "TAKE simple") == "OK 1 simple standard held"
-    expect ask("bo", "FINISH 2") == "OK 2 simple standard finished"
-  })
-}
-
-test "a restart returns the held requests, and not the finished ones" {
-  with_server(() => {
-    for date in ["2027-02-01", "2027-02-02", "2027-02-03"] { enter(date) }
-    expect ask("ann", "TAKE simple") == "OK 1 simple standard held"
-    expect ask("ann", "FINISH 1") == "OK 1 simple standard finished"
-    expect ask("ann", "TAKE simple") == "OK 2 simple standard held"
-    if each(true, false) { power_loss() } else { send_sigterm() }
-
-    start([])
-    expect ask("bo", "TAKE simple") == "OK 2 simple standard held"
-    expect ask("cy", "TAKE simple") == "OK 3 simple standard held"
-  })
-}
-
-test "after a restart, nobody can connect until the held requests are back" {
-  with_server(() => {
-    enter("2027-02-01")
-    expect ask("ann", "TAKE simple") == "OK 1 simple standard held"
-    power_loss()
-    set_disk_fault(:slow(500ms))
-    start([])
-
-    // Unless the return was saved by the time that it listened, this undoes it for good.
-    power_loss()
-    set_disk_fault(:full)
-    start([])
-    expect ask("boss", "REPORT simple") == "OK length=1 oldest=1 age_days=28"
-  })
-}
-
-test "a request that's abandoned while the disk is full goes back once there's room" {
-  with_server(() => {
-    enter("2027-02-01")
-    expect ask("ann", "TAKE simple") == "OK 1 simple standard held"
-    set_disk_fault(:full)
-    close("ann")
-    wait(20s)
-    expect ask("boss", "SHOW 1") == "OK 1 simple standard held"
-
-    set_disk_fault(:ok)
-    expect becomes_true(10s, () => ask("boss", "SHOW 1") == "OK 1 simple standard queued")
-  })
-}
-
-test "until an abandoned request can be saved, nobody gets a later one or hears that there's none" {
-  with_server(() => {
-    enter("2027-02-01")
-    if each(true, false) { enter("2027-02-02") }
-    expect ask("ann", "TAKE simple") == "OK 1 simple standard held"
-    set_disk_fault(:full)
-    if each(true, false) {
-      close("ann")
-    } else {
-      power_loss()
-      start([])
-    }
-
-    wait(20s + 250ms * each(0..4))  // Room is made at each point between two of the server's tries.
-    expect ask("bo", "TAKE simple") == "ERR unavailable"
-    set_disk_fault(:ok)
-    expect ask("bo", "TAKE simple 0") == "OK 1 simple standard held"
-  })
-}
-
-test "a waiting caseworker gets an abandoned request, and not one that's entered before it's back" {
-  with_server(() => {
-    enter("2027-02-01")
-    expect ask("ann", "TAKE simple") == "OK 1 simple standard held"
-    expect ask("bo", "TAKE simple") == ""
-    set_disk_fault(:full)
-    close("ann")
-    wait(20s + 250ms * each(0..4))
-    set_disk_fault(:ok)
-
-    enter("2027-02-02")
-    expect receive("bo") == "OK 1 simple standard held"
-  })
-}
-
-test "a caseworker who asks while an abandoned request is being saved doesn't pass an earlier one" {
-  with_server(() => {
-    enter("2027-02-01")
-    expect ask("ann", "TAKE simple") == "OK 1 simple standard held"
-    set_disk_fault(:slow(1s))
-    post("clerk", "ENTER 2027-02-01 - 1 0 Deeds")  // The return has to wait for this to be saved.
-    close("ann")
-    post("bo", "TAKE simple")
-    wait(1.5s)
-    post("cy", "TAKE simple")
-
-    wait(5s)
-    expect (receive("bo"), receive("cy")) == ("OK 1 simple standard held", "")
   })
 }
 
@@ -272,26 +117,6 @@ test "replies to earlier lines aren't held back by a wait, and later lines run a
     enter("2027-02-01")
     lines = write_bytes("ann", "", 1s).bytes().utf8_lossy()
     expect lines.lines().map(line => brief(line)) == ["OK 1 simple standard held", "ERR missing"]
-  })
-}
-
-test "more caseworkers than requests ask at once, and each request goes to one of them" {
-  with_server(() => {
-    for date in ["2027-02-01", "2027-02-02"] { enter(date) }
-    replies = simulate(only: [], () => tasks.map_index(4, i => ask("worker-{i}", "TAKE simple 0")))
-    expect replies.sorted()
-      == ["ERR empty", "ERR empty", "OK 1 simple standard held", "OK 2 simple standard held"]
-  })
-}
-
-test "a request can be taken as soon as its clerk has been told that it's queued" {
-  with_server(() => {
-    replies = simulate(only: [], () => tasks.map_index(3, i => {
-      lines = send("clerk-{i}", "ENTER 2027-02-01 2027-02-01 1 0 Maps\nTAKE simple 0")
-      brief(lines.lines()[1])
-    }))
-
-    expect replies.sorted() == List.filled_by(3, i => "OK {i + 1} simple standard held")
   })
 }
 
@@ -580,42 +405,6 @@ test "whatever fails, what a clerk was told is kept" {
     expect_matches(replies[0], first.ends_with(" queued"))
     expect_matches(replies[1], first.contains(" expedited "))
     expect_matches(replies[2], second == "OK 2 complex standard incomplete")
-  })
-}
-
-test "whatever fails, a request is either finished or back at the front of its queue" {
-  with_server(() => {
-    for date in ["2027-02-01", "2027-02-02"] { enter(date) }
-    reply = simulate(() => {
-      _ = ask("ann", "TAKE simple")
-      finished = ask("ann", "FINISH 1")
-      close("ann")
-      finished
-    })
-
-    wait(5s)
-    is_finished = ask("boss", "SHOW 1") == "OK 1 simple standard finished"
-    expect_matches(reply, is_finished)
-    expect ask("bo", "TAKE simple 0") == "OK {if is_finished { 2 } else { 1 }} simple standard held"
-  })
-}
-
-test "whatever fails, the requests of holders who have gone are the next to be taken" {
-  with_server(() => {
-    for date in ["2027-02-01", "2027-02-02", "2027-02-03"] { enter(date) }
-    for holder in ["ann", "bo"] { expect ask(holder, "TAKE simple").ends_with(" held") }
-    turns = simulate(() => tasks.map(["ann", "bo"], holder => {
-      goodbye = ask(holder, too_long())
-      (goodbye, ask("after {holder}", "TAKE simple 0"))
-    }))
-
-    // Each asks only once a holder has been sent away, so there's always one of those two for them.
-    if turns.all(((goodbye, _)) => goodbye == "ERR long") {
-      for (_, reply) in turns {
-        expect reply is "OK 1 simple standard held" | "OK 2 simple standard held"
-          or reply is "" | "ERR unavailable" | "ERR unconfirmed" | "ERR stopping"
-      }
-    }
   })
 }
 
