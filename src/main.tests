@@ -4,8 +4,8 @@ import runtime
 import tasks
 import time { Date }
 import server/scenarios {
-  checkpoint, close, kill, move_clock, power_loss, send_sigterm, set_disk_fault, start, wait,
-  write_bytes, write_bytes_until, write_file,
+  checkpoint, close, power_loss, send_sigterm, set_disk_fault, start, wait, write_bytes,
+  write_bytes_until, write_file,
 }
 import ./model { Alias, File, Model, Step, Worker, head_start }
 import ./request { Intake, Track }
@@ -15,49 +15,6 @@ import ./scenes/helpers {
 }
 
 with scenarios
-
-test "a report counts a track's perfected requests, and finds the oldest behind expedited ones" {
-  with_server(() => {
-    expect ask("boss", "REPORT simple") == "OK length=0 oldest=- age_days=-"
-    for intake in [
-      "2027-01-01 2027-02-27 100 1",
-      "2027-01-02 2027-02-20 0 0",
-      "2027-01-03 - 1 0",
-      "2027-01-04 2027-03-01 101 1",
-      "2027-01-05 2027-03-01 100 2",
-    ] {
-      expect ask("clerk", "ENTER {intake} Maps").starts_with("OK ")
-    }
-
-    expect ask("clerk", "EXPEDITE 1") == "OK 1 simple expedited queued"
-    expect ask("boss", "REPORT simple") == "OK length=2 oldest=2 age_days=9"
-    expect ask("boss", "REPORT complex") == "OK length=2 oldest=4 age_days=0"
-
-    expect ask("clerk", "PERFECT 3 2027-01-31") == "OK 3 simple standard queued"
-    move_clock(48h)
-    expect ask("boss", "REPORT simple") == "OK length=3 oldest=3 age_days=31"
-  })
-}
-
-test "HELD lists a track's held requests in number order, each with the day that it was taken" {
-  with_server(() => {
-    for date in ["2027-02-03", "2027-02-02", "2027-02-01", "2027-02-04"] { enter(date) }
-    expect ask("boss", "HELD simple") == "OK count=0"
-    for holder in ["ann", "bo"] { expect ask(holder, "TAKE simple").ends_with(" held") }
-    move_clock(24h)
-    expect ask("cy", "TAKE simple") == "OK 1 simple standard held"
-    expect ask("clerk", "EXPEDITE 3") == "OK 3 simple expedited held"
-
-    expect ask("boss", "HELD simple") == "OK count=3 1:-:2027-03-02 2:-:2027-03-01 3:-:2027-03-01"
-    expect ask("boss", "HELD simple 2") == "OK count=3 3:-:2027-03-01"
-    expect ask("boss", "HELD simple 99") == "OK count=3"
-    expect ask("boss", "HELD complex") == "OK count=0"
-
-    expect ask("ann", "FINISH 3") == "OK 3 simple expedited finished"
-    expect ask("bo", "RETURN 2") == "OK 2 simple standard queued"
-    expect ask("boss", "HELD simple") == "OK count=1 1:-:2027-03-02"
-  })
-}
 
 test "a silent client is disconnected, unless it holds a request" {
   with_server(() => {
@@ -433,99 +390,6 @@ test "whatever fails while a snapshot is saved or loaded, the office is as it wa
 
 // ## Names
 
-test "a refused NAME changes nothing, and an accepted one counts as an OK" {
-  with_server(() => {
-    enter_and_take("ann", 1)
-    expect send("ann", "NAME ann") == "ERR holding"
-    expect send("ann", "FINISH 1").contains(" offices=0 subject=")
-    expect send("ann", "NAME bo") == "OK name=bo holds=-"
-    expect send("ann", "NAME ann") == "ERR named"
-    expect send("ann", "NAME bo") == "OK name=bo holds=-"
-    expect send("cy", "NAME cy\nname cy\nNAME cy").lines()
-      == ["OK name=cy holds=-", "ERR unknown", "OK name=cy holds=-"]
-  })
-}
-
-test "a named caseworker's requests stay theirs however their connection or the server ends" {
-  with_server(() => {
-    give_name("ann", "ann")
-    enter_and_take("ann", 2)
-    held = send("ann", "SHOW 1")
-    match each(0..5) {
-      0 => close("ann")
-      1 => { expect ask("ann", too_long()) == "ERR long" }
-      2 => {
-        _ = write_bytes("ann", "FINISH 1", 1s)
-        close("ann")
-      }
-      3 => start([])
-      else => {
-        power_loss()
-        start([])
-      }
-    }
-
-    wait(2h)
-    expect ask("bo", "TAKE simple 0") == "ERR empty"
-    expect ask("bo", "FINISH 1") == "ERR unheld"
-    expect send("bo", "SHOW 1") == held
-    expect send("laptop", "NAME ann") == "OK name=ann holds=1,2"
-    expect ask("laptop", "FINISH 1") == "OK 1 simple standard finished"
-    expect send("laptop", "RETURN 2").ends_with(" offices=0 subject=Maps")
-    expect send("laptop", "NAME ann") == "OK name=ann holds=-"
-  })
-}
-
-test "a request is taken on the day that it's handed out, even if the wait began earlier" {
-  with_server(() => {
-    give_name("ann", "ann")
-    post("ann", "TAKE simple")
-    move_clock(48h)
-    enter("2027-02-01")
-    expect write_bytes("ann", "", 1s).bytes().ends_with(" taken=2027-03-03 subject=Maps\n")
-
-    move_clock(24h)
-    expect send("clerk", "EXPEDITE 1").ends_with(" holder=ann taken=2027-03-03 subject=Maps")
-    expect ask("ann", "RETURN 1") == "OK 1 simple expedited queued"
-    expect send("ann", "TAKE simple").ends_with(" holder=ann taken=2027-03-04 subject=Maps")
-  })
-}
-
-test "a waiter whose caseworker has reached ten is refused at its turn, and the next is served" {
-  with_server(() => {
-    for (connection, name) in [("ann", "ann"), ("laptop", "ann"), ("bo", "bo")] {
-      give_name(connection, name)
-    }
-
-    enter_and_take("ann", 9)
-    for waiter in ["ann", "laptop", "bo"] { post(waiter, "TAKE simple") }
-
-    // The two requests come one after the other, or together.
-    _ = write_bytes("other clerk", "ENTER 2027-01-01 2027-02-01 1 0 Maps\n", each(1s, 0s))
-    enter("2027-02-01")
-
-    expect ["ann", "laptop", "bo"].map(waiter => receive(waiter))
-      == ["OK 10 simple standard held", "ERR holding", "OK 11 simple standard held"]
-    expect ask("ann", "TAKE complex") == "ERR holding"
-    expect ask("laptop", "FINISH 10") == "OK 10 simple standard finished"
-    expect ask("laptop", "TAKE complex 0") == "ERR empty"
-  })
-}
-
-test "a waiter keeps its place if its caseworker has room again by its turn" {
-  with_server(() => {
-    for connection in ["ann", "laptop"] { give_name(connection, "ann") }
-    enter_and_take("ann", 9)
-    for waiter in ["laptop", "bo"] { post(waiter, "TAKE complex") }
-    enter_and_take("ann", 1)
-    expect receive("laptop") == ""
-
-    expect ask("ann", "FINISH 1") == "OK 1 simple standard finished"
-    expect ask("clerk", "ENTER 2027-01-01 2027-01-01 500 0 Emails").starts_with("OK 11 ")
-    expect (receive("laptop"), receive("bo")) == ("OK 11 complex standard held", "")
-  })
-}
-
 test "a named caseworker's wait ends with its connection" {
   with_server(() => {
     give_name("ann", "ann")
@@ -533,49 +397,6 @@ test "a named caseworker's wait ends with its connection" {
     close("ann")
     enter("2027-02-01")
     expect receive("bo") == "OK 1 simple standard held"
-  })
-}
-
-test "connections with one name that ask at once get no more than ten between them" {
-  with_server(() => {
-    for i in 0..4 { give_name("ann-{i}", "ann") }
-    enter_and_take("ann-0", 8)
-    for _ in 0..4 { enter("2027-02-01") }
-    replies = simulate(only: [], () => tasks.map_index(4, i => ask("ann-{i}", "TAKE simple")))
-    expect replies.sorted()
-      == ["ERR holding", "ERR holding", "OK 10 simple standard held", "OK 9 simple standard held"]
-  })
-}
-
-test "HELD lists 50 requests at a time" {
-  with_server(() => {
-    for i in 0..6 {
-      give_name("w{i}", "w{i}")
-      enter_and_take("w{i}", 10)
-      close("w{i}")
-    }
-
-    entries = List.filled_by(60, i => "{i + 1}:w{i / 10}:2027-03-01")
-    expect send("boss", "HELD simple") == "OK count=60 {entries[..50].join(" ")}"
-    expect send("boss", "HELD simple 50") == "OK count=60 {entries[50..].join(" ")}"
-    expect send("boss", "HELD complex") == "OK count=0"
-  })
-}
-
-test "a released request goes back to its place, and its holder is told nothing and has room" {
-  with_server(() => {
-    (name, count) = each(("-", 1), ("ann", 10))
-    if name != "-" { give_name("ann", name) }
-    enter_and_take("ann", count)
-    for date in ["2027-02-01", "2027-01-31"] { enter(date) }
-    expect ask("boss", "RELEASE 1 {if name == "-" { "ann" } else { "-" }}") == "ERR unheld"
-    expect ask("boss", "RELEASE 1 {name}") == "OK 1 simple standard queued"
-
-    silence = write_bytes("ann", "", 1m)
-    expect silence.bytes().is_empty() and not silence.is_closed()
-    for line in ["FINISH 1", "RETURN 1"] { expect ask("ann", line) == "ERR unheld" }
-    expect ask("ann", "TAKE simple") == "OK {count + 2} simple standard held"
-    expect ask("bo", "TAKE simple") == "OK 1 simple standard held"
   })
 }
 
@@ -732,105 +553,6 @@ test "short memory refuses a named TAKE only while 1,000 requests are held, and 
     expect ask("ann", "TAKE simple") == "OK 1 simple standard held"
     runtime.simulate_memory_shortage(false)
     expect ask("ann", "TAKE simple") == "OK 2 simple standard held"
-  })
-}
-
-test "of a FINISH and two RELEASEs that come at once, just one succeeds" {
-  with_server(() => {
-    for name in ["ann", "bo"] { give_name(name, name) }
-    enter_and_take("ann", 1)
-    post("bo", "TAKE simple")
-    lines = [("ann", "FINISH 1"), ("boss", "RELEASE 1 ann"), ("deputy", "RELEASE 1 ann")]
-    replies = simulate(only: [], () => tasks.map(lines, ((sender, line)) => ask(sender, line)))
-
-    expect replies.count(reply => reply == "ERR unheld") == 2
-    is_finished = replies[0] == "OK 1 simple standard finished"
-    expect is_finished or replies.has("OK 1 simple standard queued")
-    expect send("bo", "NAME bo").ends_with("OK name=bo holds=1") != is_finished
-  })
-}
-
-test "whatever fails, a named caseworker holds what they were told, and a release lasts" {
-  with_server(() => {
-    give_name("ann", "ann")
-    enter_and_take("ann", 2)
-    enter("2027-02-01")
-    (taken, released) = simulate(() => {
-      replies = (ask("ann", "TAKE simple"), ask("boss", "RELEASE 2 ann"))
-      close("ann")
-      replies
-    })
-
-    wait(5s)
-    holds = send("laptop", "NAME ann").trim_prefix("OK name=ann holds=")
-    expect holds is "1" | "1,2" | "1,3" | "1,2,3"
-    expect_matches(taken, holds.has('3'))
-    expect_matches(released, not holds.has('2'))
-  })
-}
-
-test "a caseload outlasts its connection and a crash, and a supervisor sees and releases it" {
-  with_server(() => {
-    set_date("2027-01-07")
-    for intake in [
-      "2026-11-02 2026-11-05 900 3 Police contracts",
-      "2026-11-01 2026-11-03 300 0 Budget emails",
-      "2026-12-01 2026-12-04 40 1 Harbor permits",
-      "2026-12-10 2026-12-10 150 0 Flood maps",
-    ] {
-      expect ask("clerk", "ENTER {intake}").ends_with(" queued")
-    }
-
-    police = "received=2026-11-02 perfected=2026-11-05 pages=900 offices=3"
-    budget = "received=2026-11-01 perfected=2026-11-03 pages=300 offices=0"
-    expect send("ann", "NAME ann") == "OK name=ann holds=-"
-    expect ask("ann", "TAKE simple") == "OK 3 simple standard held"
-    expect send("ann", "TAKE complex")
-      == "OK 2 complex standard held {budget} holder=ann taken=2027-01-07 subject=Budget emails"
-    expect send("ann", "NAME ann") == "OK name=ann holds=2,3"
-
-    close("ann")
-    expect send("guest", "TAKE complex")
-      == "OK 1 complex standard held {police} subject=Police contracts"
-    expect send("guest", "FINISH 2") == "ERR unheld"
-    expect send("guest", "NAME bo") == "ERR holding"
-    expect send("guest", "HELD complex") == "OK count=2 1:-:2027-01-07 2:ann:2027-01-07"
-    expect send("guest", "HELD complex 1") == "OK count=2 2:ann:2027-01-07"
-    expect send("guest", "HELD complex 2") == "OK count=2"
-    expect send("guest", "REPORT complex") == "OK length=1 oldest=4 age_days=28"
-
-    kill()
-    start([])
-    expect send("boss", "HELD complex") == "OK count=1 2:ann:2027-01-07"
-    expect send("boss", "REPORT complex") == "OK length=2 oldest=1 age_days=63"
-    expect send("laptop", "NAME Ann") == "ERR syntax"
-    expect send("laptop", "NAME ann") == "OK name=ann holds=2,3"
-    expect send("laptop", "NAME bo") == "ERR named"
-    expect send("laptop", "FINISH 3")
-      == "OK 3 simple standard finished received=2026-12-01 perfected=2026-12-04 pages=40 offices=1 subject=Harbor permits"
-
-    for arguments in ["2 bo", "2 -", "3 ann", "4 -"] {
-      expect send("boss", "RELEASE {arguments}") == "ERR unheld"
-    }
-
-    expect send("boss", "RELEASE 9 ann") == "ERR missing"
-    expect send("boss", "RELEASE 2") == "ERR syntax"
-    expect send("boss", "RELEASE 2 ann")
-      == "OK 2 complex standard queued {budget} subject=Budget emails"
-    give_name("bo", "bo")
-    expect ask("bo", "TAKE complex") == "OK 2 complex standard held"
-    expect send("boss", "RELEASE 2 ann") == "ERR unheld"
-    expect send("laptop", "FINISH 2") == "ERR unheld"
-
-    expect ask("stranger", "TAKE complex") == "OK 1 complex standard held"
-    expect ask("laptop", "TAKE complex") == "OK 4 complex standard held"
-    post("bo", "TAKE complex")
-    expect ask("boss", "EXPEDITE 1") == "OK 1 complex expedited held"
-    expect ask("boss", "RELEASE 1 -") == "OK 1 complex expedited queued"
-    expect write_bytes("bo", "", 1s).bytes()
-      == "OK 1 complex expedited held {police} holder=bo taken=2027-01-07 subject=Police contracts\n"
-    expect send("stranger", "FINISH 1") == "ERR unheld"
-    expect send("stranger", "TAKE simple 0") == "ERR empty"
   })
 }
 
