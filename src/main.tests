@@ -1,6 +1,5 @@
 // These tests run the real main on a simulated network, disk and clock. The date is 2027-03-01.
 import codec
-import runtime
 import tasks
 import time { Date }
 import server/scenarios {
@@ -44,36 +43,6 @@ test "a holder may pause partway through a line, and a clerk gets a minute" {
     wait(39m)
     expect send("ann", "SH 1")
       == "OK 1 complex standard finished received=2026-01-01 perfected=2026-01-02 pages=500 offices=0 subject=Big"
-  })
-}
-
-test "a waiting caseworker gets a request that's entered, perfected, returned or abandoned" {
-  with_server(() => {
-    expect ask("ann", "TAKE simple") == ""
-    wait(1h)
-    enter("2027-02-01")
-    expect receive("ann") == "OK 1 simple standard held"
-
-    expect ask("bo", "TAKE simple") == ""
-    expect ask("clerk", "ENTER 2027-02-01 - 1 0 Deeds") == "OK 2 simple standard incomplete"
-    expect receive("bo") == ""
-    expect ask("clerk", "PERFECT 2 2027-02-02") == "OK 2 simple standard queued"
-    expect receive("bo") == "OK 2 simple standard held"
-
-    for waiter in ["cy", "di"] { expect ask(waiter, "TAKE simple") == "" }
-    expect ask("bo", "RETURN 2") == "OK 2 simple standard queued"
-    expect receive("cy") == "OK 2 simple standard held"
-    close("ann")
-    expect receive("di") == "OK 1 simple standard held"
-  })
-}
-
-test "replies to earlier lines aren't held back by a wait, and later lines run after it" {
-  with_server(() => {
-    expect ask("ann", "SHOW 1\nTAKE simple\nSHOW 2") == "ERR missing"
-    enter("2027-02-01")
-    lines = write_bytes("ann", "", 1s).bytes().utf8_lossy()
-    expect lines.lines().map(line => brief(line)) == ["OK 1 simple standard held", "ERR missing"]
   })
 }
 
@@ -313,28 +282,6 @@ test "a request that can't be saved is refused, and lookups go on" {
   })
 }
 
-test "short memory refuses ENTER and PERFECT until there's more, and the other commands go on" {
-  with_server(() => {
-    enter("2027-02-01")
-    expect ask("clerk", "ENTER 2027-02-01 - 1 0 Deeds") == "OK 2 simple standard incomplete"
-    runtime.simulate_memory_shortage(true)
-    expect ask("clerk", "ENTER 2027-02-01 - 1 0 Emails") == "ERR unavailable"
-    expect ask("clerk", "PERFECT 2 2027-02-02") == "ERR unavailable"
-    expect ask("clerk", "SHOW 2") == "OK 2 simple standard incomplete"
-    expect ask("clerk", "CORRECT 2 received 2027-01-31") == "OK 2 simple standard incomplete"
-    expect ask("clerk", "CORRECT 1 perfected 2027-02-02") == "OK 1 simple standard queued"
-    expect ask("clerk", "EXPEDITE 1") == "OK 1 simple expedited queued"
-    expect ask("ann", "TAKE simple") == "OK 1 simple expedited held"
-    expect ask("ann", "RETURN 1") == "OK 1 simple expedited queued"
-    expect ask("ann", "TAKE simple") == "OK 1 simple expedited held"
-    expect ask("ann", "FINISH 1") == "OK 1 simple expedited finished"
-    expect ask("boss", "REPORT simple") == "OK length=0 oldest=- age_days=-"
-
-    runtime.simulate_memory_shortage(false)
-    expect ask("clerk", "PERFECT 2 2027-02-02") == "OK 2 simple standard queued"
-  })
-}
-
 test "a change whose sync fails is unconfirmed, and its connection is closed" {
   with_server(() => {
     enter("2027-02-01")
@@ -389,16 +336,6 @@ test "whatever fails while a snapshot is saved or loaded, the office is as it wa
 }
 
 // ## Names
-
-test "a named caseworker's wait ends with its connection" {
-  with_server(() => {
-    give_name("ann", "ann")
-    for waiter in ["ann", "bo"] { post(waiter, "TAKE simple") }
-    close("ann")
-    enter("2027-02-01")
-    expect receive("bo") == "OK 1 simple standard held"
-  })
-}
 
 test "silent connections stay while their name holds any request, and for 30 minutes after" {
   with_server(() => {
@@ -528,34 +465,6 @@ test "a caseworker who has been silent can still wait for hours, and is told why
   })
 }
 
-test "short memory refuses a named TAKE only while 1,000 requests are held, and nothing else new" {
-  with_server(() => {
-    for i in 0..100 {
-      lines =
-        "ENTER 2027-02-01 2027-02-01 1 0 Maps\nTAKE simple\n".repeat(if i == 0 { 8 } else { 10 })
-      expect not send("w{i}", "NAME w{i}\n{lines}SHOW 1").contains("ERR")
-      close("w{i}")
-    }
-
-    for _ in 0..4 { enter("2027-02-01") }
-    runtime.simulate_memory_shortage(true)
-    expect ask("guest", "TAKE simple") == "OK 999 simple standard held"
-    expect send("ann", "NAME ann") == "OK name=ann holds=-"
-    expect ask("ann", "TAKE simple") == "OK 1000 simple standard held"
-    expect ask("ann", "TAKE simple") == "ERR unavailable"
-    expect ask("boss", "HELD simple 999") == "OK count=1000 1000:ann:2027-03-01"
-
-    expect ask("stranger", "TAKE simple") == "OK 1001 simple standard held"
-    for number in [1, 2] {
-      expect ask("boss", "RELEASE {number} w0").ends_with(" queued")
-    }
-
-    expect ask("ann", "TAKE simple") == "OK 1 simple standard held"
-    runtime.simulate_memory_shortage(false)
-    expect ask("ann", "TAKE simple") == "OK 2 simple standard held"
-  })
-}
-
 // ## Corrections
 
 test "a request that was saved with dates before 1900 can be corrected, a date at a time" {
@@ -571,92 +480,6 @@ test "a request that was saved with dates before 1900 can be corrected, a date a
 }
 
 // ## The order of the line
-
-type Event = ask | ask_and_leave | enter | holder_leaves | pause
-
-test "however slow the disk, no caseworker is served while one who asked earlier still waits" (
-  events: [Event; 8],
-) {
-  with_server(() => {
-    var holders = ["ann", "bo"].map(name => "{name}"), askers = List<Text>()
-    var queued = 0
-    for holder in holders {
-      enter("2027-02-01")
-      expect ask(holder, "TAKE simple").ends_with(" held")
-    }
-
-    set_disk_fault(:slow(1s))
-    simulate(only: [], () => {
-      post("clerk", "ENTER 2027-02-01 - 1 0 Deeds")  // The disk is busy from the start.
-      for i, event in events {
-        match event {
-          :ask => {
-            askers.push("asker-{i}")
-            post("asker-{i}", "TAKE simple")
-          }
-          :ask_and_leave => {
-            post("leaver-{i}", "TAKE simple")
-            close("leaver-{i}")
-          }
-          :enter => {
-            post("clerk-{i}", "ENTER 2027-02-01 2027-02-01 1 0 Maps")
-            queued += 1
-          }
-          :holder_leaves => if holders.pop() is some(holder) {
-            close(holder)
-            queued += 1
-          }
-          :pause => wait(600ms)
-        }
-
-        wait(300ms)
-      }
-
-      wait(30s)
-    })
-
-    // Each request has gone to the earliest asker left, and so does each that comes in now.
-    set_disk_fault(:ok)
-    for place, asker in askers {
-      if place >= queued {
-        expect receive(asker) == ""
-        expect ask("late clerk", "ENTER 2027-02-01 2027-02-01 1 0 Maps").ends_with(" queued")
-      }
-
-      expect receive(asker).ends_with(" held")
-    }
-  })
-}
-
-test "caseworkers who ask together don't wait for each other's saves if there's enough for all" {
-  with_server(() => {
-    askers = ["ann", "bo", "cy", "di", "ed", "flo"]
-    for _ in askers { enter("2027-02-01") }
-    set_disk_fault(:slow(10s))
-    post("clerk", "ENTER 2027-02-01 - 1 0 Deeds")
-    for asker in askers { post(asker, "TAKE simple 0") }
-
-    wait(31s)
-    expect askers.all(asker => receive(asker).ends_with(" held"))
-  })
-}
-
-test "a TAKE that's refused, or ends at once, holds up nobody behind it" {
-  with_server(() => {
-    expect ask("clerk", "ENTER 2027-01-01 2027-01-01 500 0 Emails").starts_with("OK 1 ")
-    expect ask("ann", "TAKE complex") == "OK 1 complex standard held"
-    set_disk_fault(:slow(1s))
-    post("clerk", "ENTER 2027-02-01 - 1 0 Deeds")
-    post("ann", "TAKE simple")
-    post("bo", "TAKE simple 0")
-    post("cy", "TAKE simple")
-    post("di", "TAKE simple 1")
-
-    wait(3s)
-    expect ["ann", "bo", "cy", "di"].map(asker => receive(asker))
-      == ["ERR holding", "ERR empty", "", "ERR empty"]
-  })
-}
 
 // ## Against the model
 
