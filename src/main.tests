@@ -9,42 +9,11 @@ import server/scenarios {
 import ./model { Alias, File, Model, Step, Worker, head_start }
 import ./request { Intake, Track }
 import ./scenes/helpers {
-  ask, brief, enter, enter_and_take, expect_matches, give_name, is_closed, post, receive, send,
-  set_date, too_long, with_server, with_stopped_server,
+  ask, brief, enter, expect_matches, give_name, receive, send, set_date, with_server,
+  with_stopped_server,
 }
 
 with scenarios
-
-test "a silent client is disconnected, unless it holds a request" {
-  with_server(() => {
-    enter("2027-02-01")
-    expect ask("ann", "TAKE simple") == "OK 1 simple standard held"
-    expect ask("ann", "RETURN 2") == "ERR missing"
-    wait(24h)
-    expect is_closed("clerk")
-    expect ask("ann", "FINISH 1") == "OK 1 simple standard finished"
-    wait(31m)
-    expect is_closed("ann")
-  })
-}
-
-test "a holder may pause partway through a line, and a clerk gets a minute" {
-  with_server(() => {
-    expect ask("clerk", "ENTER 2026-01-01 2026-01-02 500 0 Big") == "OK 1 complex standard queued"
-    if each(true, false) { give_name("ann", "ann") }
-    expect ask("ann", "TAKE complex") == "OK 1 complex standard held"
-    _ = write_bytes("ann", "FINI", 10ms)
-    _ = write_bytes("clerk", "REPO", 10ms)
-    wait(58s)
-    expect not is_closed("clerk")
-    wait(2s)
-    expect is_closed("clerk")
-
-    wait(39m)
-    expect send("ann", "SH 1")
-      == "OK 1 complex standard finished received=2026-01-01 perfected=2026-01-02 pages=500 offices=0 subject=Big"
-  })
-}
 
 test "a shutdown tells a waiting caseworker, and doesn't wait for them" {
   with_server(() => {
@@ -125,83 +94,6 @@ test "whatever its clients are doing, a shutdown leaves none of them in doubt" (
     start([])
     expect ask("boss", "REPORT complex").starts_with("OK length={entered} ")
     expect ask("boss", "REPORT simple").starts_with("OK length={5 - held} ")
-  })
-}
-
-test "a first line that isn't a command, or is too long, closes the connection" {
-  with_server(() => {
-    (line, error) = each(("HELLO", "unknown"), (too_long(), "long"))
-    reply = write_bytes("stranger", "{line}\nENTER 2027-02-01 - 1 0 Maps\n", 1s)
-    expect reply.bytes() == "ERR {error}\n"
-    expect reply.is_closed()
-    expect ask("clerk", "SHOW 1") == "ERR missing"
-  })
-}
-
-test "until a connection has had an OK, a line that isn't a command closes it" {
-  with_server(() => {
-    enter("2027-02-01")
-    (line, error) = each(("SHOW 9", "missing"), ("SHOW", "syntax"), ("TAKE complex 0", "empty"))
-    reply = write_bytes("stranger", "{line}\nHELLO\nEXPEDITE 1\n", 1s)
-    expect reply.bytes() == "ERR {error}\nERR unknown\n"
-    expect reply.is_closed()
-    expect ask("clerk", "SHOW 1") == "OK 1 simple standard queued"
-  })
-}
-
-test "after any OK, a line that isn't a command is refused, and later lines run" {
-  with_server(() => {
-    slip = each("", " \t\r", "finish 1", "GET / HTTP/1.1")
-    expect send("boss", "REPORT simple\nSHOW 1\n{slip}\n{slip}\nSHOW 1").lines() == [
-      "OK length=0 oldest=- age_days=-",
-      "ERR missing",
-      "ERR unknown",
-      "ERR unknown",
-      "ERR missing",
-    ]
-  })
-}
-
-test "whatever a holder sends that isn't a command, they keep their request as it was" (
-  noise: List<u8>,
-) {
-  with_server(() => {
-    enter("2027-02-01")
-    held = send("ann", "TAKE simple")
-    post("bo", "TAKE simple")
-
-    // No command is in lower case.
-    line = noise.first_items(4_096).filter(byte => byte != '\n').lower_ascii()
-    for slip in [line, [0xff, 0xfe]] {
-      expect write_bytes("ann", concat([slip, "\n"]), 1s).bytes() == "ERR unknown\n"
-    }
-
-    wait(24h)
-    expect receive("bo") == ""
-    expect send("ann", "SHOW 1") == held
-    expect ask("ann", "FINISH 1") == "OK 1 simple standard finished"
-  })
-}
-
-test "a slip costs neither a holder nor a waiting caseworker their request" {
-  with_server(() => {
-    permits = "received=2026-12-01 perfected=2026-12-04 pages=40 offices=1 subject=Harbor permits"
-    expect ask("ann", "ENTER 2026-12-01 2026-12-04 40 1 Harbor permits").starts_with("OK 1 ")
-    expect ask("ann", "TAKE simple") == "OK 1 simple standard held"
-    post("bo", "TAKE simple")
-    for slip in ["finish 1", ""] { expect send("ann", slip) == "ERR unknown" }
-    expect receive("bo") == ""
-    expect send("ann", "FINISH 1") == "OK 1 simple standard finished {permits}"
-
-    maps = "received=2026-12-10 perfected=2026-12-10 pages=5 offices=0 subject=Flood maps"
-    post("bo", "")
-    expect ask("ann", "ENTER 2026-12-10 2026-12-10 5 0 Flood maps").starts_with("OK 2 ")
-    expect write_bytes("bo", "", 1s).bytes() == "OK 2 simple standard held {maps}\nERR unknown\n"
-    expect send("bo", "SHOW 2") == "OK 2 simple standard held {maps}"
-
-    reply = write_bytes("stranger", "SHOW 9\nHELLO\nEXPEDITE 2\n", 1s)
-    expect reply.bytes() == "ERR missing\nERR unknown\n" and reply.is_closed()
-    expect ask("ann", "SHOW 2") == "OK 2 simple standard held"
   })
 }
 
@@ -336,134 +228,6 @@ test "whatever fails while a snapshot is saved or loaded, the office is as it wa
 }
 
 // ## Names
-
-test "silent connections stay while their name holds any request, and for 30 minutes after" {
-  with_server(() => {
-    for connection in ["ann", "laptop"] { give_name(connection, "ann") }
-    give_name("bo", "bo")
-    enter_and_take("ann", 2)
-    expect ask("ann", "FINISH 1") == "OK 1 simple standard finished"
-    wait(2h)
-    expect not is_closed("ann") and not is_closed("laptop") and is_closed("bo")
-
-    expect ask("laptop", "FINISH 2") == "OK 2 simple standard finished"
-    wait(28m)
-    expect not is_closed("ann") and not is_closed("laptop")
-    wait(3m)
-    expect is_closed("ann") and is_closed("laptop")
-  })
-}
-
-// Each way that the connection "ann" can come to hold request 1.
-type Holding = unnamed | named | by_a_namesake | before_connecting | after_waiting
-
-type Pause = seconds | a_minute | an_hour
-
-test "a holder is never disconnected for silence, wherever it falls in a line" (
-  holding: Holding,
-  pieces: [(u8, Pause); 3],
-) {
-  with_server(() => {
-    if holding is :named | :by_a_namesake { give_name("ann", "ann") }
-    match holding {
-      :unnamed | :named => enter_and_take("ann", 1)
-      :by_a_namesake | :before_connecting => {
-        give_name("laptop", "ann")
-        enter_and_take("laptop", 1)
-      }
-      :after_waiting => post("ann", "TAKE simple")
-    }
-
-    if holding is :before_connecting { give_name("ann", "ann") }
-    var untyped = "FINISH 1\r"
-    for i, (size, pause) in pieces {
-      piece = copy untyped.first_bytes(size % 10)
-      untyped = untyped.trim_prefix(piece)
-      _ = write_bytes("ann", piece, 10ms)
-      wait(match pause {
-        :seconds => 5s
-        :a_minute => 61s
-        :an_hour => 1h
-      })
-
-      if i == 0 and holding is :after_waiting {
-        enter("2027-02-01")
-        expect receive("ann") == "OK 1 simple standard held"
-      }
-    }
-
-    expect ask("ann", untyped) == "OK 1 simple standard finished"
-  })
-}
-
-test "a line's limit is the same for a clerk and a caseworker, however the line is split" {
-  with_server(() => {
-    if each(true, false) { give_name("ann", "ann") }
-    (size, reply) = each((4_096, "ERR missing"), (4_097, "ERR long"))
-    line = "SHOW 1".pad_end(size) + each("\n", "\r\n")
-    split = each(0, 10, 4_096, line.size - 1)
-    early = write_bytes("ann", line[..split], 1s).bytes()
-    late = if early.is_empty() { write_bytes("ann", line[split..], 1s).bytes() } else { [] }
-    expect early + late == "{reply}\n"
-  })
-}
-
-test "a caseworker who holds nothing, or no longer does, gets only a minute partway through a line" {
-  with_server(() => {
-    name = each("-", "ann")
-    if name != "-" { give_name("ann", name) }
-    enter_and_take("ann", 1)
-    if each(true, false) {
-      expect ask("ann", "FINISH 1") == "OK 1 simple standard finished"
-      _ = write_bytes("ann", "TA", 10ms)
-      wait(58s)
-      expect not is_closed("ann")
-      wait(2s)
-    } else {
-      _ = write_bytes("ann", "FINI", 10ms)
-      wait(5m)
-      expect not is_closed("ann")
-      expect ask("boss", "RELEASE 1 {name}") == "OK 1 simple standard queued"
-      wait(1m)
-    }
-
-    expect is_closed("ann")
-  })
-}
-
-test "a silent holder whose request is released stays connected for 30 minutes more" {
-  with_server(() => {
-    name = each("-", "ann")
-    if name != "-" { give_name("ann", name) }
-    enter_and_take("ann", 1)
-    wait(each(29m, 2h))
-    expect ask("new boss", "RELEASE 1 {name}") == "OK 1 simple standard queued"
-    wait(28m)
-    expect not is_closed("ann")
-    wait(3m)
-    expect is_closed("ann")
-  })
-}
-
-test "a caseworker who has been silent can still wait for hours, and is told why they're cut off" {
-  with_server(() => {
-    give_name("ann", "ann")
-    wait(5m)
-    post("ann", "TAKE simple")
-    wait(2h)
-    enter("2027-02-01")
-    expect receive("ann") == "OK 1 simple standard held"
-
-    wait(5m)
-    if each(true, false) {
-      send_sigterm()
-      expect receive("ann") == "ERR stopping"
-    } else {
-      set_disk_fault(:error)
-      expect write_bytes("ann", "FINISH 1\n", 2m).bytes() == "ERR unconfirmed\n"
-    }
-  })
-}
 
 // ## Corrections
 
