@@ -1,18 +1,10 @@
-// These tests run the real main on a simulated network, disk and clock. The date is 2027-03-01.
+// Compares the whole server with the plain model.
 import server/scenarios { close, power_loss, start, write_bytes }
-import ./model { Alias, File, Model, Step, Worker, head_start }
-import ./request { Track }
-import ./scenes/helpers { ask, receive, with_server }
+import ../model { Alias, File, Model, Step, Worker, head_start }
+import ../request { Track }
+import ./helpers { ask, receive, with_server }
 
 with scenarios
-
-// ## Names
-
-// ## Corrections
-
-// ## The order of the line
-
-// ## Against the model
 
 // The model, with who is connected, who has had an OK and who is waiting in line.
 type Floor {
