@@ -119,6 +119,18 @@ test "a corrected request stays with its holder, who is told nothing, and goes b
   })
 }
 
+test "a held request's perfected date may be corrected to after the day that it was taken" {
+  with_server(() => {
+    set_date("2027-01-07")
+    expect ask("clerk", "ENTER 2026-12-01 2026-12-04 5 0 Maps") == "OK 1 simple standard queued"
+    give_name("ann", "ann")
+    expect ask("ann", "TAKE simple") == "OK 1 simple standard held"
+    set_date("2027-01-08")
+    expect send("clerk", "CORRECT 1 perfected 2027-01-08")
+      == "OK 1 simple standard held received=2026-12-01 perfected=2027-01-08 pages=5 offices=0 holder=ann taken=2027-01-07 subject=Maps"
+  })
+}
+
 test "of two corrections that come at once and would cross a request's dates, just one succeeds" {
   with_server(() => {
     enter("2027-02-20")

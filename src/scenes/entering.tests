@@ -17,6 +17,15 @@ test "a clerk enters a request, and anyone can look it up" {
   })
 }
 
+test "a subject can't change the direction of text, and a run of whitespace becomes one space" {
+  with_server(() => {
+    set_date("2027-01-07")
+    expect send("clerk", "ENTER 2026-12-01 - 5 0 Flood\u{202e}maps") == "ERR syntax"
+    expect send("clerk", "ENTER 2026-12-01 - 5 0 Flood\u{c}\rmaps")
+      == "OK 1 simple standard incomplete received=2026-12-01 perfected=- pages=5 offices=0 subject=Flood maps"
+  })
+}
+
 test "clerks who enter requests at once each get a different number" {
   with_server(() => {
     replies = simulate(

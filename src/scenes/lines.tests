@@ -1,6 +1,6 @@
 // Lines that aren't commands, are too long, or come in pieces.
 import server/scenarios { wait, write_bytes }
-import ./helpers { ask, enter, give_name, post, receive, send, too_long, with_server }
+import ./helpers { ask, enter, give_name, post, receive, send, set_date, too_long, with_server }
 
 with scenarios
 
@@ -90,5 +90,25 @@ test "a line's limit is the same for a clerk and a caseworker, however the line 
     early = write_bytes("ann", line[..split], 1s).bytes()
     late = if early.is_empty() { write_bytes("ann", line[split..], 1s).bytes() } else { [] }
     expect early + late == "{reply}\n"
+  })
+}
+
+test "a caseworker's lines may come a byte at a time, even within a character or a line ending" {
+  with_server(() => {
+    set_date("2027-01-07")
+    for _ in 0..2 {
+      expect ask("clerk", "ENTER 2026-12-01 2026-12-04 5 0 Maps").ends_with(" queued")
+    }
+
+    give_name("ann", "ann")
+    expect ask("ann", "TAKE simple") == "OK 1 simple standard held"
+
+    var replies = List<u8>()
+    for byte in "ENTER 2026-12-01 - 5 0 Café\r\nSHOW 9\n".bytes {
+      replies.extend(write_bytes("ann", [byte], 1s).bytes())
+    }
+
+    expect replies
+      == "OK 3 simple standard incomplete received=2026-12-01 perfected=- pages=5 offices=0 subject=Café\nERR missing\n"
   })
 }

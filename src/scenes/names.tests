@@ -2,7 +2,8 @@
 import tasks
 import server/scenarios { close, move_clock, power_loss, start, wait, write_bytes }
 import ./helpers {
-  ask, enter, enter_and_take, expect_matches, give_name, post, receive, send, too_long, with_server,
+  ask, enter, enter_and_take, expect_matches, give_name, post, receive, send, set_date, too_long,
+  with_server,
 }
 
 with scenarios
@@ -17,6 +18,16 @@ test "a refused NAME changes nothing, and an accepted one counts as an OK" {
     expect send("ann", "NAME bo") == "OK name=bo holds=-"
     expect send("cy", "NAME cy\nname cy\nNAME cy").lines()
       == ["OK name=cy holds=-", "ERR unknown", "OK name=cy holds=-"]
+  })
+}
+
+test "a malformed name is a syntax error, ahead of any other refusal" {
+  with_server(() => {
+    set_date("2027-01-07")
+    expect ask("clerk", "ENTER 2026-12-01 2026-12-04 5 0 Maps") == "OK 1 simple standard queued"
+    expect ask("ann", "TAKE simple") == "OK 1 simple standard held"
+    for line in ["NAME Ann", "RELEASE 9 Ann"] { expect ask("ann", line) == "ERR syntax" }
+    expect ask("ann", "FINISH 1") == "OK 1 simple standard finished"
   })
 }
 

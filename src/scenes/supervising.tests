@@ -28,6 +28,16 @@ test "a report counts a track's perfected requests, and finds the oldest behind 
   })
 }
 
+test "if the clock is set back, a request's age is negative, and it can still be taken" {
+  with_server(() => {
+    set_date("2027-01-07")
+    expect ask("clerk", "ENTER 2027-01-07 2027-01-07 5 0 Maps") == "OK 1 simple standard queued"
+    set_date("2027-01-06")
+    expect ask("boss", "REPORT simple") == "OK length=1 oldest=1 age_days=-1"
+    expect ask("ann", "TAKE simple 0") == "OK 1 simple standard held"
+  })
+}
+
 test "HELD lists a track's held requests in number order, each with the day that it was taken" {
   with_server(() => {
     for date in ["2027-02-03", "2027-02-02", "2027-02-01", "2027-02-04"] { enter(date) }
