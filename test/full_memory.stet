@@ -3,7 +3,8 @@
 import net
 import tasks
 import server/listener
-import ./harness { Team, ask, check, free_port, number_in, start_limited, stop_server, visit }
+import ./filling { six_in_seven, while_ann_holds }
+import ./harness { ask, check, free_port, number_in, visit }
 
 const team_size = 12
 
@@ -19,29 +20,18 @@ fn main() {
 }
 
 fn check_trial(port: net.Port, trial: Trial) {
-  server = start_limited(port, trial.memory)
-  visit(port, ann => {
-    check(ask(edit ann, "ENTER 2026-01-01 2026-01-01 500 0 Emails"), "OK 1 ")
-    check(ask(edit ann, "TAKE complex"), "OK 1 complex standard held")
-    var team = Team(port, team_size)
-    numbers = team.fill("ENTER 2026-01-01 {trial.perfected} 5 0 Maps")
-    if numbers.size < 30_000 { panic("there was room for only {numbers.size} requests") }
-
+  entry = "ENTER 2026-01-01 {trial.perfected} 5 0 Maps"
+  while_ann_holds(port, trial.memory, team_size, entry, (_, team, numbers) => {
     incomplete = if trial.perfected == "-" { numbers } else { [] }
     refused = team.send_all(incomplete.map(number => "PERFECT {number} 2026-01-03"))
     queued = numbers.size - refused.size
 
-    // Leaving one in seven behind keeps the most memory in use.
-    expedites = numbers.filter(number => number % 7 != 0).map(number => "EXPEDITE {number}")
-    if not team.send_all(expedites).is_empty() { panic("an EXPEDITE was refused") }
+    team.expect_no_refusal(six_in_seven(numbers).map(number => "EXPEDITE {number}"))
     visit(port, boss => check(ask(edit boss, "REPORT simple"), "OK length={queued} "))
 
     finished = team.gather((_, worker) => work_until_empty(edit worker)).size
     if finished != queued { panic("{finished} of {queued} requests were finished") }
-    check(ask(edit ann, "FINISH 1"), "OK 1 complex standard finished")
   })
-
-  stop_server(server)
 }
 
 // Returns the replies to this caseworker's FINISHes. They return one in eight of those they take.

@@ -3,6 +3,7 @@
 import net
 import system
 import tasks
+import ./filling { six_in_seven }
 import ./harness { Team, ask, check, free_port, start_limited, stop_server, try_start, visit }
 
 const maps = "ENTER 2026-01-01 2026-01-02 5 0 Flood maps"
@@ -66,11 +67,7 @@ fn check_each_limit(port: net.Port, entry: Str) {
     var team = Team(port, team_size)
     if is_lowest {
       team.expect_no_refusal(["EXPEDITE 1"])
-
-      // Leaving one in seven behind keeps the most memory in use.
-      _ = team.send_all(
-        numbers.filter(number => number % 7 != 0).map(number => "EXPEDITE {number}")
-      )
+      _ = team.send_all(six_in_seven(numbers).map(number => "EXPEDITE {number}"))
       is_lowest = false
     }
 
