@@ -1,7 +1,9 @@
 // What the scripts on full memory share.
 import net
 import server/listener
-import ./harness { Team, ask, check, start_limited, stop_server, visit }
+import ./harness { Team, ask, check, max_line_size, start_limited, stop_server, visit }
+
+pub const longest_entry: Text = "ENTER 2020-01-01 2020-01-02 1 0 ".pad_end(max_line_size, 'x')
 
 // Ann takes request 1 without a name, a team fills the memory by sending `entry`, and `scene` gets
 // the numbers of their requests. She can finish hers afterward only if she was never cut off.

@@ -2,9 +2,8 @@
 // many of them as it can. Whatever a command costs, it mustn't add up to anyone being cut off.
 import net
 import tasks
-import server/listener
 import ./filling { six_in_seven, while_ann_holds }
-import ./harness { ask, check, free_port, number_in, visit }
+import ./harness { ask, check, free_port, visit, work_until_empty }
 
 const team_size = 12
 
@@ -32,23 +31,4 @@ fn check_trial(port: net.Port, trial: Trial) {
     finished = team.gather((_, worker) => work_until_empty(edit worker)).size
     if finished != queued { panic("{finished} of {queued} requests were finished") }
   })
-}
-
-// Returns the replies to this caseworker's FINISHes. They return one in eight of those they take.
-fn work_until_empty(edit worker: listener.Connection) -> List<Text> {
-  var finished = List<Text>(), taken = 0
-  loop {
-    reply = ask(edit worker, "TAKE simple 0")
-    if reply == "ERR empty" { return finished }
-    number = number_in(reply)
-    taken += 1
-    if taken % 8 == 0 {
-      check(ask(edit worker, "RETURN {number}"), "OK {number} ")
-      check(ask(edit worker, "SHOW {number}"), "OK {number} ")
-    } else {
-      confirmation = ask(edit worker, "FINISH {number}")
-      check(confirmation, "OK {number} ")
-      finished.push(confirmation)
-    }
-  }
 }

@@ -9,9 +9,9 @@ import server/listener
 
 pub const max_line_size = 4_096
 
-pub fn stop_server(server: exec.Child) {
-  if exec.stop(server, :term, 10s) is not :exited(0) { panic("the server didn't stop cleanly") }
-}
+const more_than_fits = 80_000_000  // This many bytes are over any limit that a script fills.
+
+// ## Servers
 
 // A script may use the few ports after the one that it's given.
 pub fn free_port(offset: Size) -> net.Port {
@@ -19,15 +19,17 @@ pub fn free_port(offset: Size) -> net.Port {
   net.Port(Int(first) + offset)
 }
 
-// Each port has its own folder. The log is discarded, since it has a line for each refusal.
+// Each port has its own folder.
+pub fn start_server(port: net.Port) -> exec.Child { once_listening(launch(port, none, :inherit)) }
+
+// The log is discarded, since it has a line for each refusal.
 pub fn start_limited(port: net.Port, memory: Setting) -> exec.Child {
-  start_server(port, "data-{port}", [exec.EnvVar { name: "STET_MEMORY", value: memory }], :discard)
+  once_listening(launch(port, memory, :discard))
 }
 
 // Returns none if it exits with a failure instead of listening, and asks for more memory.
 pub fn try_start(port: net.Port, memory: Setting) -> exec.Child? {
-  variables: List<exec.EnvVar> = [exec.EnvVar { name: "STET_MEMORY", value: memory }]
-  server = launch(port, "data-{port}", variables, :file("log-{port}", :truncate))
+  server = launch(port, memory, :file("log-{port}", :truncate))
   if is_listening(server) { return server }
 
   if exec.wait_for_end(server) is not :exited(1..=255) { panic("it didn't exit with a failure") }
@@ -36,44 +38,43 @@ pub fn try_start(port: net.Port, memory: Setting) -> exec.Child? {
   none
 }
 
-pub fn start_server(
-  port: net.Port,
-  folder: Str,
-  variables: List<exec.EnvVar> = [],
-  log: exec.Stdio = :inherit,
-) -> exec.Child {
-  server = launch(port, folder, variables, log)
-  if not is_listening(server) { panic("the server didn't start") }
+pub fn stop_server(server: exec.Child) {
+  if exec.stop(server, :term, 10s) is not :exited(0) { panic("the server didn't stop cleanly") }
+}
+
+fn launch(port: net.Port, memory: Setting?, log: exec.Stdio) -> exec.Child {
+  program = Env.get("PROGRAM") else panic("PROGRAM isn't set")
+  command = exec.any_program(program, ["--listen", "127.0.0.1:{port}", "--data", "data-{port}"])
+  var start = exec.Start { output: :pipe, error: log }
+  if memory is some(value) {
+    start.settings.push(exec.EnvVar { name: "STET_MEMORY", value })
+  }
+
+  :started(server) = exec.start(command, start) else panic("the program couldn't be run")
   server
 }
 
-fn launch(
-  port: net.Port,
-  folder: Str,
-  variables: List<exec.EnvVar>,
-  log: exec.Stdio,
-) -> exec.Child {
-  program = Env.get("PROGRAM") else panic("PROGRAM isn't set")
-  command = exec.any_program(program, ["--listen", "127.0.0.1:{port}", "--data", folder])
-  :started(server) = exec.start(command, exec.Start {
-    output: :pipe,
-    error: log,
-    settings: variables,
-  }) else panic("the server didn't start")
-
+fn once_listening(take server: exec.Child) -> exec.Child {
+  if not is_listening(server) { panic("the server didn't start") }
   server
 }
 
 fn is_listening(server: exec.Child) -> Bool { Exec.stream(server, :output)?.next() is not none }
 
-pub fn visit(port: net.Port, talk: fn(edit listener.Connection) fails listener.EndReason) {
-  socket = connect(port)
-  var connection = listener.wrap_outgoing(socket.id(), 60s)
-  talk(edit connection)
+// ## Clients
+
+// It stays connected until it's dropped.
+pub type Client { socket: net.Conn, pub connection: listener.Connection }
+
+pub fn Client.new(port: net.Port) -> Client {
+  socket = net.connect("127.0.0.1", port) catch _ { panic("a client couldn't connect") }
+  connection = listener.wrap_outgoing(socket.id(), 60s)
+  Client { socket, connection }
 }
 
-fn connect(port: net.Port) -> net.Conn {
-  net.connect("127.0.0.1", port) catch _ { panic("a client couldn't connect") }
+pub fn visit(port: net.Port, talk: fn(edit listener.Connection) fails listener.EndReason) {
+  var client = Client(port)
+  talk(edit client.connection)
 }
 
 pub fn ask(edit connection: listener.Connection, line: Str) -> Text {
@@ -85,24 +86,62 @@ pub fn receive(edit connection: listener.Connection) -> Text {
   connection.read_line(2 * max_line_size).utf8_lossy()
 }
 
+// Returns none for `ERR unavailable`. Any other reply has to be `OK`.
+fn ask_unless_full(edit connection: listener.Connection, line: Str) -> Text? {
+  reply = ask(edit connection, line) catch _ { panic("{line} got no reply") }
+  if reply == "ERR unavailable" { return none }
+  check(reply, "OK ")
+  reply
+}
+
 pub fn check(reply: Str, start: Str) {
   if not reply.starts_with(start) { panic("expected {start}, and got {reply}") }
 }
 
+pub fn number_in(reply: Str) -> Int {
+  reply.words().get(1)?.to_int() else panic("expected a request, and got {reply}")
+}
+
+// Sends that ENTER until it's refused, and returns the replies to those that weren't.
+pub fn fill_memory(edit clerk: listener.Connection, entry: Str) -> List<Text> {
+  var replies = List<Text>()
+  while ask_unless_full(edit clerk, entry) is some(reply) {
+    replies.push(reply)
+    if replies.size * entry.size > more_than_fits { panic("the memory limit refused nothing") }
+  }
+
+  replies
+}
+
+// Returns the replies to this caseworker's FINISHes. They return one in eight of those they take.
+pub fn work_until_empty(edit worker: listener.Connection) -> List<Text> {
+  var finished = List<Text>(), taken = 0
+  loop {
+    reply = ask(edit worker, "TAKE simple 0")
+    if reply == "ERR empty" { return finished }
+    number = number_in(reply)
+    taken += 1
+    if taken % 8 == 0 {
+      check(ask(edit worker, "RETURN {number}"), "OK {number} ")
+      check(ask(edit worker, "SHOW {number}"), "OK {number} ")
+    } else {
+      confirmation = ask(edit worker, "FINISH {number}")
+      check(confirmation, "OK {number} ")
+      finished.push(confirmation)
+    }
+  }
+}
+
+// ## Teams
+
 // Clients who work at the same time, each sending one line at a time. They stay connected between
-// jobs, since a small server has no room for new ones until it has noticed that the old have gone.
+// jobs, since a small server takes no new ones until it has noticed that the old have gone.
 pub type Team { members: List<Member> }
 
-type Member { socket: net.Conn, connection: listener.Connection, lines: List<Text> = [] }
+type Member { client: Client, lines: List<Text> = [] }
 
 pub fn Team.new(port: net.Port, size: Size) -> Team {
-  Team {
-    members: List.filled_by(size, _ => {
-      socket = connect(port)
-      connection = listener.wrap_outgoing(socket.id(), 60s)
-      Member { socket, connection }
-    }),
-  }
+  Team { members: List.filled_by(size, _ => Member { client: Client(port) }) }
 }
 
 // Has every member do the job, and returns all the lines that they give back.
@@ -110,19 +149,13 @@ pub fn Team.gather(
   edit self,
   job: concurrent fn(Int, edit listener.Connection) -> List<Text> fails listener.EndReason,
 ) -> List<Text> {
-  tasks.each(edit @members, (i, member) => { member.lines = job(i, edit member.connection) })
+  tasks.each(edit @members, (i, member) => { member.lines = job(i, edit member.client.connection) })
   @members.flat_map(member => member.lines)
 }
 
 // Each member sends that ENTER until it's refused. Returns the new requests' numbers, in order.
-pub fn Team.fill(edit self, line: Str) -> List<Int> {
-  entered = @gather((_, clerk) => {
-    var replies = List<Text>()
-    while ask_unless_full(edit clerk, line) is some(reply) { replies.push(reply) }
-    replies
-  })
-
-  entered.map(reply => number_in(reply)).sorted()
+pub fn Team.fill(edit self, entry: Str) -> List<Int> {
+  @gather((_, clerk) => fill_memory(edit clerk, entry)).map(reply => number_in(reply)).sorted()
 }
 
 // Shares the lines among the members, and returns those that were refused.
@@ -140,16 +173,4 @@ pub fn Team.send_all(edit self, lines: [Text]) -> List<Text> {
 
 pub fn Team.expect_no_refusal(edit self, lines: [Text]) {
   if @send_all(lines).first() is some(line) { panic("{line} was refused") }
-}
-
-// Returns none for `ERR unavailable`. Any other reply has to be `OK`.
-fn ask_unless_full(edit connection: listener.Connection, line: Str) -> Text? {
-  reply = ask(edit connection, line) catch _ { panic("{line} got no reply") }
-  if reply == "ERR unavailable" { return none }
-  check(reply, "OK ")
-  reply
-}
-
-pub fn number_in(reply: Str) -> Int {
-  reply.words().get(1)?.to_int() else panic("expected a request, and got {reply}")
 }
