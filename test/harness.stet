@@ -19,17 +19,18 @@ pub fn free_port(offset: Size) -> net.Port {
   net.Port(Int(first) + offset)
 }
 
-// Each port has its own folder.
-pub fn start_server(port: net.Port) -> exec.Child { once_listening(launch(port, none, :inherit)) }
+pub fn start_server(port: net.Port) -> exec.Child {
+  once_listening(launch_on(port, none, :inherit))
+}
 
 // The log is discarded, since it has a line for each refusal.
 pub fn start_limited(port: net.Port, memory: Setting) -> exec.Child {
-  once_listening(launch(port, memory, :discard))
+  once_listening(launch_on(port, memory, :discard))
 }
 
 // Returns none if it exits with a failure instead of listening, and asks for more memory.
 pub fn try_start(port: net.Port, memory: Setting) -> exec.Child? {
-  server = launch(port, memory, :file("log-{port}", :truncate))
+  server = launch_on(port, memory, :file("log-{port}", :truncate))
   if is_listening(server) { return server }
 
   if exec.wait_for_end(server) is not :exited(1..=255) { panic("it didn't exit with a failure") }
@@ -42,9 +43,19 @@ pub fn stop_server(server: exec.Child) {
   if exec.stop(server, :term, 10s) is not :exited(0) { panic("the server didn't stop cleanly") }
 }
 
-fn launch(port: net.Port, memory: Setting?, log: exec.Stdio) -> exec.Child {
+pub fn folder_for(port: net.Port) -> Path { "data-{port}" }
+
+pub fn arguments_for(port: net.Port, folder: Path) -> List<Text> {
+  ["--listen", "127.0.0.1:{port}", "--data", "{folder}"]
+}
+
+fn launch_on(port: net.Port, memory: Setting?, log: exec.Stdio) -> exec.Child {
+  launch(arguments_for(port, folder_for(port)), memory, log)
+}
+
+pub fn launch(arguments: [Text], memory: Setting?, log: exec.Stdio) -> exec.Child {
   program = Env.get("PROGRAM") else panic("PROGRAM isn't set")
-  command = exec.any_program(program, ["--listen", "127.0.0.1:{port}", "--data", "data-{port}"])
+  command = exec.any_program(program, arguments)
   var start = exec.Start { output: :pipe, error: log }
   if memory is some(value) {
     start.settings.push(exec.EnvVar { name: "STET_MEMORY", value })
@@ -59,7 +70,7 @@ fn once_listening(take server: exec.Child) -> exec.Child {
   server
 }
 
-fn is_listening(server: exec.Child) -> Bool { Exec.stream(server, :output)?.next() is not none }
+pub fn is_listening(server: exec.Child) -> Bool { Exec.stream(server, :output)?.next() is not none }
 
 // ## Clients
 
