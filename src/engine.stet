@@ -2,8 +2,6 @@
 // it changed or saw is on disk.
 import error
 import tasks
-import time { Date }
-import zone { Zone }
 import server/config
 import server/state_machine
 import ./caseloads
@@ -11,7 +9,7 @@ import ./headroom
 import ./lobby { Lobby }
 import ./office { Listing, Refusal, Report }
 import ./queue
-import ./request { Caseworker, ConnectionId, Hold, Name, Number, Request, Sender, Track }
+import ./request { Caseworker, ConnectionId, Name, Number, Request, Sender, Track }
 import ./state { Command, Finding, Lengths, Query, State, may_grow }
 
 const mismatch = "a reply matches its call"
@@ -78,33 +76,6 @@ fn room_to_keep(lengths: Lengths) -> Int {
   places = lengths.simple + lengths.complex + 2 * lengths.held
   places * queue.bytes_to_move + max(assured_holds - lengths.held, 0) * caseloads.bytes_to_hold
 }
-
-// An abandoned request may belong ahead of all that are queued, so it has to go back first.
-// That can take a while, so `last_check` then has a chance to call the taking off, by failing.
-pub fn take_next<E>(
-  caseworker: Caseworker,
-  track: Track,
-  time_zone: Zone,
-  last_check: nonblocking fn() fails E,
-) -> Request {
-  // It looks again for each try, since a holder may have left while this caseworker waited.
-  claim before execute(_) { last Lobby.sweep_status() returned :done }
-
-  // It's taken for that caseworker, on the day that the clock gave last.
-  claim before execute(command) {
-    command is :take_next(hold, _)
-      and hold.caseworker == caseworker
-      and last today(_) returned day
-      and hold.taken == day
-  }
-
-  lobby.wait_for_sweep()
-  last_check()
-  if caseworker is :unnamed(connection) { Lobby.note_taker(connection) }
-  execute(:take_next(Hold { caseworker, taken: today(time_zone) }, track))
-}
-
-pub fn today(time_zone: Zone) -> Date { time_zone.to_local(Clock.now()).date }
 
 pub fn find_request(number: Number) -> Request {
   :request(found) = look_up(:request(number)) else panic(mismatch)

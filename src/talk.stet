@@ -5,14 +5,15 @@ import tasks
 import time { Date }
 import zone { Zone }
 import server/listener
-import server/waiters
+import ./calendar
 import ./engine
 import ./keepalive
-import ./lineup
 import ./lobby { Lobby }
 import ./office { Refusal }
 import ./protocol { BadLine }
-import ./request { Name, Request, Sender, Track }
+import ./request { Name, Request, Sender }
+import ./shutdown
+import ./taking
 
 const max_line_size = 4_096
 
@@ -22,9 +23,7 @@ const recheck_interval = 1m
 pub const options: listener.Options = listener.Options {
   idle_timeout: 30m,
   read_timeout: 1m,
-
-  // A change that has begun may wait for one save and then its own. This allows two seconds each.
-  shutdown_timeout: 5s,
+  shutdown_timeout: shutdown.timeout,
   files_per_connection: 0,
 
   // The listener shares half of the memory among its connections, but the requests may fill 70% of
@@ -64,8 +63,8 @@ pub fn handle_connection(edit connection: listener.Connection, time_zone: Zone) 
   loop {
     connection.mark_idle()  // A shutdown doesn't wait for a connection that is between requests.
     line = next_line(edit connection, sender)
-    fail_if_stopping()
-    today = engine.today(time_zone)
+    shutdown.fail_if_stopping()
+    today = calendar.today(time_zone)
     reply = {
       confirmation = respond(edit connection, edit sender, line, today, time_zone)
       has_had_ok = true
@@ -80,7 +79,7 @@ pub fn handle_connection(edit connection: listener.Connection, time_zone: Zone) 
         error.Error(failure) => {
           Log.line("the saved state is unavailable: {failure}")
           if not failure.had_no_effect() { return connection.send("ERR unconfirmed\n") }
-          fail_if_stopping()  // It may have been the shutdown that cut the call short.
+          shutdown.fail_if_stopping()  // It may have been the shutdown that cut the call short.
           "ERR unavailable"
         }
       }
@@ -88,12 +87,6 @@ pub fn handle_connection(edit connection: listener.Connection, time_zone: Zone) 
 
     connection.send("{reply}\n")
   }
-}
-
-// The listener would go on with the lines that have arrived until its time ran out, which would be
-// partway through a save.
-fn fail_if_stopping() {
-  if listener.is_stopping() { fail listener.EndReason.draining }
 }
 
 // A caseworker may be silent for days while they work, even partway through a line, and TCP drops a
@@ -188,7 +181,7 @@ fn respond(
       reply
     }
     :take_next(track, timeout) => {
-      request = wait_to_take(edit connection, sender, track, timeout, time_zone)
+      request = taking.wait_to_take(edit connection, sender, track, timeout, time_zone)
       treat_as_caseworker(edit connection)
       confirm(request)
     }
@@ -222,69 +215,6 @@ fn give_name(edit sender: Sender, name: Name) -> Text {
   numbers = engine.caseload(name)
   sender.name = name
   "OK {protocol.describe_caseload(name, numbers)}"
-}
-
-// `wait_in_queue` can't pass a failure on, so one comes out as its result.
-type Attempt = taken(Request) | refused(Refusal) | failed(error.Error) | ended(listener.EndReason)
-
-fn wait_to_take(
-  edit connection: listener.Connection,
-  sender: Sender,
-  track: Track,
-  timeout: Duration,
-  time_zone: Zone,
-) -> Request {
-  connection.flush()  // Otherwise `wait_in_queue` would wait for this before it joined.
-  socket = connection.socket
-  _watch = keepalive.watch_waiter(socket)
-
-  attempt = try_from_doorway(socket, sender, track, time_zone) else waiters.wait_in_queue(
-    edit connection,
-    [lineup.key],
-    timeout,
-    waiters.WaitOptions {},
-    query => Lobby.answer_waiter(track, query),
-    _ => try_to_take(socket, sender, track, time_zone),
-  )
-  match attempt {
-    some(:taken(request)) => request
-    some(:refused(refusal)) => fail refusal
-    some(:failed(failure)) => fail failure
-    some(:ended(reason)) => fail reason
-    none if listener.is_stopping() => fail listener.EndReason.draining
-    none => fail Refusal.empty
-  }
-}
-
-// Returns none if the caseworker has to join the waiters. Nothing may wait between this and that,
-// or the next in the doorway could pass them.
-fn try_from_doorway(socket: net.ConnId, sender: Sender, track: Track, time_zone: Zone) -> Attempt? {
-  ticket = lobby.take_ticket(sender.connection, track)
-
-  // Tell them now, and not after a wait that could only end in this refusal.
-  caseworker = sender.caseworker()
-  if engine.count_held(caseworker) >= caseworker.limit() { return :refused(:holding) }
-
-  ticket.wait_for_turn()
-  lobby.wait_for_sweep()  // A queue isn't empty if an abandoned request is on its way back.
-  if Lobby.has_spare_request(track) { try_to_take(socket, sender, track, time_zone) } else { none }
-}
-
-// Returns none if another caseworker got there first, so that this one goes on waiting.
-fn try_to_take(socket: net.ConnId, sender: Sender, track: Track, time_zone: Zone) -> Attempt? {
-  request = engine.take_next(sender.caseworker(), track, time_zone, () => {
-    fail_if_stopping()
-    keepalive.fail_if_broken(socket)
-  }) catch e {
-    return match e {
-      Refusal(:empty) => none
-      Refusal(refusal) => :refused(refusal)
-      error.Error(failure) => :failed(failure)
-      listener.EndReason(reason) => :ended(reason)
-    }
-  }
-
-  :taken(request)
 }
 
 fn confirm(request: Request) -> Text { "OK {protocol.describe(request)}" }
