@@ -8,21 +8,19 @@ import server/listener
 import ./calendar
 import ./engine
 import ./keepalive
+import ./lines
 import ./lobby { Lobby }
 import ./office { Refusal }
 import ./protocol { BadLine }
 import ./request { Name, Request, Sender }
+import ./session { Session }
 import ./shutdown
+import ./silence
 import ./taking
 
-const max_line_size = 4_096
-
-// How often to check whether a silent caseworker still holds a request.
-const recheck_interval = 1m
-
 pub const options: listener.Options = listener.Options {
-  idle_timeout: 30m,
-  read_timeout: 1m,
+  idle_timeout: silence.limit_between_lines,
+  read_timeout: silence.limit_within_line,
   shutdown_timeout: shutdown.timeout,
   files_per_connection: 0,
 
@@ -58,15 +56,15 @@ pub fn handle_connection(edit connection: listener.Connection, time_zone: Zone) 
   }
 
   visit = lobby.begin_visit()
-  var sender = Sender { connection: visit.connection }
+  var session = Session { sender: Sender { connection: visit.connection } }
   var has_had_ok = false
   loop {
     connection.mark_idle()  // A shutdown doesn't wait for a connection that is between requests.
-    line = next_line(edit connection, sender)
+    line = lines.next_line(edit connection, session)
     shutdown.fail_if_stopping()
     today = calendar.today(time_zone)
     reply = {
-      confirmation = respond(edit connection, edit sender, line, today, time_zone)
+      confirmation = respond(edit connection, edit session, line, today, time_zone)
       has_had_ok = true
       confirmation
     } catch e {
@@ -89,56 +87,9 @@ pub fn handle_connection(edit connection: listener.Connection, time_zone: Zone) 
   }
 }
 
-// A caseworker may be silent for days while they work, even partway through a line, and TCP drops a
-// dead peer. So silence only counts while they hold nothing, which a supervisor or a namesake can
-// change.
-fn next_line(edit connection: listener.Connection, sender: Sender) -> List<u8> {
-  var silence = 0s, typed = List<u8>()
-  loop {
-    return read_line(edit connection, edit typed) catch :idle {
-      if may_be_holding(sender) {
-        silence = 0s
-        continue
-      }
-
-      is_mid_line = typed.size + connection.buffered_size() > 0
-      silence += connection.idle_timeout
-      if is_mid_line or silence >= options.idle_timeout { fail listener.EndReason.idle }
-      continue
-    }
-  }
-}
-
-// When slots or memory are short, the listener drops clients that are slow partway through a line.
-// So the start of a caseworker's line is moved to `typed`, which makes them look merely idle.
-fn read_line(edit connection: listener.Connection, edit typed: List<u8>) -> List<u8> {
-  if not is_caseworker(connection) { return connection.read_line(max_line_size) }
-
-  loop {
-    (piece, rest) = connection.buffered().cut('\n')
-    is_whole = rest is not none
-    typed.extend(piece)
-    connection.skip(piece.size)
-
-    line = typed.strip_suffix("\r") else typed
-    if line.size > max_line_size { fail listener.EndReason.too_long }
-    if is_whole {
-      _ = connection.read_until('\n', 0)
-      return line
-    }
-
-    connection.mark_idle()
-    connection.fill_buffer()
-  }
-}
-
-fn may_be_holding(sender: Sender) -> Bool {
-  (engine.count_held(sender.caseworker()) > 0) catch _ { true }
-}
-
 fn respond(
   edit connection: listener.Connection,
-  edit sender: Sender,
+  edit session: Session,
   line: [u8],
   today: Date,
   time_zone: Zone,
@@ -160,15 +111,17 @@ fn respond(
   // A line takes, finishes and returns requests only for the caseworker who sent it.
   claim before engine.execute(command) {
     match command {
-      :take_next(hold, _) => hold.caseworker == (old sender).caseworker()
-      :finish(asker, _) | :hand_back(asker, _) => asker == old sender
+      :take_next(hold, _) => hold.caseworker == (old session.sender).caseworker()
+      :finish(asker, _) | :hand_back(asker, _) => asker == old session.sender
       :enter(_) | :perfect(_, _) | :correct(_, _, _) | :expedite(_) | :release(_, _) => true
     }
   }
 
   // A connection keeps the first name that it's given, and a refusal gives it none.
-  claim sender.connection == old sender.connection
-  claim if fails or old sender.name is not none { sender.name == old sender.name }
+  claim session.sender.connection == old session.sender.connection
+  claim if fails or old session.sender.name is not none {
+    session.sender.name == old session.sender.name
+  }
 
   match protocol.parse(line, today) {
     :enter(intake) => confirm(engine.execute(:enter(intake)))
@@ -176,17 +129,17 @@ fn respond(
     :correct(number, field, date) => confirm(engine.execute(:correct(number, field, date)))
     :expedite(number) => confirm(engine.execute(:expedite(number)))
     :give_name(name) => {
-      reply = give_name(edit sender, name)
-      treat_as_caseworker(edit connection)
+      reply = give_name(edit session.sender, name)
+      treat_as_caseworker(edit connection, edit session)
       reply
     }
     :take_next(track, timeout) => {
-      request = taking.wait_to_take(edit connection, sender, track, timeout, time_zone)
-      treat_as_caseworker(edit connection)
+      request = taking.wait_to_take(edit connection, session.sender, track, timeout, time_zone)
+      treat_as_caseworker(edit connection, edit session)
       confirm(request)
     }
-    :finish(number) => confirm(engine.execute(:finish(sender, number)))
-    :hand_back(number) => confirm(engine.execute(:hand_back(sender, number)))
+    :finish(number) => confirm(engine.execute(:finish(session.sender, number)))
+    :hand_back(number) => confirm(engine.execute(:hand_back(session.sender, number)))
     :show(number) => confirm(engine.find_request(number))
     :report(track) => "OK {protocol.describe_report(engine.report(track), today)}"
     :held(track, after) => "OK {protocol.describe_listing(engine.list_held(track, after))}"
@@ -194,14 +147,9 @@ fn respond(
   }
 }
 
-// From now on, this connection may have a request to lose.
-fn treat_as_caseworker(edit connection: listener.Connection) {
-  connection.idle_timeout = recheck_interval
+fn treat_as_caseworker(edit connection: listener.Connection, edit session: Session) {
+  session.role = :caseworker
   connection.write_timeout = keepalive.Patience.holding.limit
-}
-
-fn is_caseworker(connection: listener.Connection) -> Bool {
-  connection.idle_timeout == recheck_interval
 }
 
 spec fn is_credible(date: Date, today: Date) -> Bool { date.year >= 1900 and date <= today }
