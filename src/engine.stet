@@ -1,7 +1,6 @@
 // Runs commands and queries on the saved state, one at a time. Each call returns only once all that
 // it changed or saw is on disk.
 import error
-import tasks
 import server/config
 import server/state_machine
 import ./caseloads
@@ -9,18 +8,16 @@ import ./headroom
 import ./lobby { Lobby }
 import ./office { Listing, Refusal, Report }
 import ./queue
-import ./request { Caseworker, ConnectionId, Name, Number, Request, Sender, Track }
+import ./request { Caseworker, ConnectionId, Name, Number, Request, Track }
 import ./state { Command, Finding, Lengths, Query, State, may_grow }
 
 const mismatch = "a reply matches its call"
-
-const retry_interval = 1s
 
 const assured_holds = 1_000  // Full memory refuses no TAKE until this many requests are held.
 
 pub shared port Engine = state_machine.Machine<State, Command, Query, Request, Refusal, Finding>
 
-type Call = state_machine.Call<Command, Query>
+pub type Call = state_machine.Call<Command, Query>
 type Reply = state_machine.Reply<Request, Refusal, Finding>
 
 // Loads the state from `folder`, and keeps it for as long as `serve` runs.
@@ -35,8 +32,6 @@ pub fn run(folder: Path, serve: concurrent fn() fails error.Error) {
     serve,
   )
 }
-
-// ## Calls
 
 pub fn execute(command: Command) -> Request {
   lengths = Lobby.latest_lengths()
@@ -102,6 +97,11 @@ pub fn caseload(name: Name) -> List<Number> {
   found
 }
 
+pub fn unnamed_holds() -> Map<ConnectionId, Number> {
+  :unnamed_holds(found) = look_up(:unnamed_holds) else panic(mismatch)
+  found
+}
+
 fn look_up(query: Query) -> Finding {
   match call_all([:look_up(query)])[0] {
     :looked_up(finding) => finding
@@ -112,83 +112,8 @@ fn look_up(query: Query) -> Finding {
 
 // Every trip to the engine also brings the queues' lengths back to the lobby. So the waiters know
 // of a request before anyone is told that it's queued.
-fn call_all(calls: [Call]) -> List<Reply> {
+pub fn call_all(calls: [Call]) -> List<Reply> {
   var replies = state_machine.call_all(Engine, calls + [:look_up(:lengths)])
   if replies.pop() is some(:looked_up(:lengths(lengths))) { Lobby.note_lengths(lengths) }
   replies
-}
-
-// ## Abandoned requests
-
-// Returns each request whose holder has no name and isn't connected. That one rule covers a
-// disconnect, a restart, and a request that was taken just as its connection ended. What can't be
-// saved now is still held, so the next sweep finds it again. Only one sweep may run at a time.
-pub fn sweep() {
-  claim before return_abandoned() { Lobby.begin_sweep called }
-  claim Lobby.begin_sweep.calls.size == 1
-  claim before Lobby.end_sweep(is_saved) {
-    last return_abandoned() returned found and found == is_saved
-  }
-
-  Lobby.begin_sweep()
-  Lobby.end_sweep(return_abandoned())
-}
-
-// Its lookups also correct the lobby's lengths, if a caller was stopped before it could.
-pub fn keep_sweeping() {
-  while not tasks.is_canceled() {
-    lobby.wait_until_sweep_is_due(retry_interval)
-    sweep()
-  }
-}
-
-// Returns whether all of that was saved.
-fn return_abandoned() -> Bool {
-  // It takes nothing from a caseworker who has a name, or who's still there.
-  claim before call_all(calls) {
-    every call in calls {
-      if call is :execute(command) {
-        command is :hand_back(sender, _)
-          and sender.name is none
-          and Lobby.is_present(sender.connection) returned false
-      }
-    }
-  }
-
-  // It reports success only once it has handed back the request of every unnamed holder who isn't.
-  claim if result {
-    last unnamed_holds() returned holds and every connection, number in holds {
-      Lobby.is_present(connection) returned true or any call_all(calls) returned replies {
-        calls.has(:execute(:hand_back(Sender { connection }, number)))
-          and every reply in replies { reply is not :failed(_) }
-      }
-    }
-  }
-
-  holds = unnamed_holds() catch _ { return false }
-  var calls = List<Call>()
-  for connection, number in holds {
-    invariant every holder, held in holds {
-      _rest.has(holder)
-        or Lobby.is_present(holder) returned true
-        or calls.has(:execute(:hand_back(Sender { connection: holder }, held)))
-    }
-
-    invariant every call in calls {
-      call is :execute(:hand_back(sender, _))
-        and sender.name is none
-        and Lobby.is_present(sender.connection) returned false
-    }
-
-    if not Lobby.is_present(connection) {
-      calls.push(:execute(:hand_back(Sender { connection }, number)))
-    }
-  }
-
-  calls.is_empty() or call_all(calls).all(reply => reply is not :failed(_))
-}
-
-fn unnamed_holds() -> Map<ConnectionId, Number> {
-  :unnamed_holds(found) = look_up(:unnamed_holds) else panic(mismatch)
-  found
 }

@@ -11,6 +11,7 @@ import server/state_machine
 import ./engine { Engine }
 import ./headroom
 import ./lobby { Lobby, Room }
+import ./sweeps
 import ./talk
 
 data Options is cli.Cli {
@@ -31,7 +32,7 @@ fn main() {
 
 fn serve(address: net.Address, time_zone: Zone) {
   // The last run's requests get their places back before anyone can look.
-  claim before listener.serve(_, _, _, _, _, _, _) { engine.sweep returned _ }
+  claim before listener.serve(_, _, _, _, _, _, _) { sweeps.sweep returned _ }
 
   if not headroom.is_enough_to_start() {
     fail error.other(
@@ -39,7 +40,7 @@ fn serve(address: net.Address, time_zone: Zone) {
     )
   }
 
-  engine.sweep()
+  sweeps.sweep()
   has_listened = listener.serve(
     address.host,
     address.port,
@@ -47,7 +48,7 @@ fn serve(address: net.Address, time_zone: Zone) {
     port => Console.line("listening on {address.line_with_port(port)}"),
     connection => talk.handle_connection(edit connection, time_zone),
     talk.send_goodbye,
-    background: engine.keep_sweeping,
+    background: sweeps.keep_sweeping,
   )
   if not has_listened { fail error.other("can't listen for clients") }
 }

@@ -6,6 +6,7 @@ import test_peers { Client, Step, with_peers }
 import server/state_machine
 import ./engine { Engine }
 import ./lobby { Room }
+import ./sweeps
 
 const port = 8090
 const max_connections = 10  // That's all that the simulated machine's file descriptors allow.
@@ -64,7 +65,7 @@ fn serve() {
     _ => {},
     connection => handle_connection(edit connection, Zone.new_utc()),
     send_goodbye,
-    background: engine.keep_sweeping,
+    background: sweeps.keep_sweeping,
   )
 }
 
