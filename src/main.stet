@@ -9,8 +9,8 @@ import zone { Zone }
 import server/listener
 import server/state_machine
 import ./engine { Engine }
-import ./headroom
 import ./lobby { Lobby, Room }
+import ./memory
 import ./sweeps
 import ./talk
 
@@ -34,7 +34,7 @@ fn serve(address: net.Address, time_zone: Zone) {
   // The last run's requests get their places back before anyone can look.
   claim before listener.serve(_, _, _, _, _, _, _) { sweeps.sweep returned _ }
 
-  if not headroom.is_enough_to_start() {
+  if not memory.is_enough_to_start() {
     fail error.other(
       "the saved requests leave the server too little memory to answer, so give it more memory, as by raising STET_MEMORY"
     )

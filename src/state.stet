@@ -8,6 +8,7 @@ part proofs/snapshot
 import bytes { Bytes }
 import time { Date }
 import server/state_machine
+import ./memory
 import ./office {
   Listing, Office, Refusal, Report, changed_only, count_held_by, goes_before, is_corrected,
   is_held_under, is_unharmed, keeps_dates, most_for,
@@ -33,9 +34,6 @@ pub type Command =
   | correct(Number, DateField, Date)
 
 pub Command is Bytes { is_saved = true }
-
-// When memory is short, no request is entered or joins a queue, and work on the others goes on.
-pub fn may_grow(command: Command) -> Bool { command is :enter(_) | :perfect(_, _) }
 
 pub type Query =
   | request(Number)
@@ -117,9 +115,9 @@ pub fn State.execute(edit self, command: Command) -> Request fails Refusal {
     }
   }
 
-  // Short memory refuses just the commands that would leave more to keep.
+  // `may_grow` names just the commands that leave more entries to keep.
   claim if succeeds {
-    may_grow(command)
+    memory.may_grow(command)
       == (entries_for(result) > entries_for((old @office.requests).get(result.number)))
   }
 
