@@ -1,6 +1,8 @@
 // All of the office's requests, and the rules for changing them.
 must only panic explicitly
 
+part proofs/same_office
+
 import time { Date }
 import ./caseloads { Caseloads }
 import ./queue { Place, Queue }
@@ -93,106 +95,7 @@ pub type Office {
     }
   }
 
-// A request never changes track, loses its perfected date or its priority, passes straight from one
-// caseworker to another, is finished without being held, or comes back once it's finished.
-pub spec fn is_unharmed(was: Request, now: Request) -> Bool {
-  now.track() == was.track()
-    and (was.perfected is none or now.perfected is not none)
-    and (now.is_expedited or not was.is_expedited)
-    and match now.stage {
-      :incomplete => was.stage is :incomplete
-      :queued => was.stage is not :finished
-      :held(_) => was.stage is :queued or was.stage == now.stage
-      :finished => was.stage is :held(_) | :finished
-    }
-}
-
-pub spec fn keeps_dates(was: Request, now: Request) -> Bool {
-  now.received == was.received and (was.perfected is none or now.perfected == was.perfected)
-}
-
-pub spec fn count_held_by(requests: Map<Number, Request>, caseworker: Caseworker) -> Int {
-  requests.values().count(request => request.holder() == caseworker)
-}
-
-pub spec fn most_for(caseworker: Caseworker) -> Int {
-  if caseworker is :unnamed(_) { 1 } else { 10 }
-}
-
 pub fn Office.new() -> Office { Office {} }
-
-// Whether two offices agree in all that they hold. The order of a Map's entries doesn't count.
-pub spec fn Office.is_same_as(self, other: Office) -> Bool {
-  @requests == other.requests
-    and (every caseworker: Caseworker, number: Number {
-      @caseloads.has(caseworker, number) == other.caseloads.has(caseworker, number)
-    })
-    and (every track: Track, number: Number {
-      @roster(track).has(number) == other.roster(track).has(number)
-    })
-    and @last_number == other.last_number
-    and every track: Track, place: Place {
-      @queue(track).has(place) == other.queue(track).has(place)
-    }
-}
-
-pub proof fn requests_decide_all(a: Office, b: Office) {
-  require a.requests == b.requests
-  claim a.is_same_as(b)
-
-  prove a.last_number == b.last_number
-  prove every track: Track, place: Place {
-    a.queue(track).has(place) == b.queue(track).has(place)
-  } by {
-    queued_in_both(a, b, track, place)
-    queued_in_both(b, a, track, place)
-  }
-
-  prove every caseworker: Caseworker, number: Number {
-    a.caseloads.has(caseworker, number) == b.caseloads.has(caseworker, number)
-  } by {
-    held_by_in_both(a, b, caseworker, number)  // Neither has a hold that the other lacks.
-    held_by_in_both(b, a, caseworker, number)
-  }
-
-  prove every track: Track, number: Number {
-    a.roster(track).has(number) == b.roster(track).has(number)
-  } by {
-    listed_in_both(a, b, track, number)
-    listed_in_both(b, a, track, number)
-  }
-}
-
-proof fn held_by_in_both(a: Office, b: Office, caseworker: Caseworker, number: Number) {
-  require a.requests == b.requests
-  claim if a.caseloads.has(caseworker, number) { b.caseloads.has(caseworker, number) }
-
-  if a.caseloads.has(caseworker, number) {
-    prove a.requests.has(number)
-    prove b.requests[number] == a.requests[number]
-  }
-}
-
-proof fn listed_in_both(a: Office, b: Office, track: Track, number: Number) {
-  require a.requests == b.requests
-  claim if a.roster(track).has(number) { b.roster(track).has(number) }
-
-  if a.roster(track).has(number) {
-    prove a.requests.has(number)
-    prove b.requests[number] == a.requests[number]
-  }
-}
-
-proof fn queued_in_both(a: Office, b: Office, track: Track, place: Place) {
-  require a.requests == b.requests
-  claim if a.queue(track).has(place) { b.queue(track).has(place) }
-
-  if a.queue(track).has(place) {
-    prove a.requests.has(place.number)
-    spec request = b.requests[place.number]
-    prove request == a.requests[place.number]
-  }
-}
 
 // ## Clerks
 
@@ -289,24 +192,7 @@ pub fn Office.correct(edit self, number: Number, field: DateField, date: Date) -
   }
 }
 
-// Whether `now` has that date in that field, and is otherwise just as it was.
-pub spec fn is_corrected(was: Request, field: DateField, date: Date, now: Request) -> Bool {
-  now.received == (if field is :received { date } else { was.received })
-    and now.perfected == (if field is :perfected { date } else { was.perfected })
-    and (now.number, now.pages, now.offices) == (was.number, was.pages, was.offices)
-    and now.subject == was.subject
-    and now.is_expedited == was.is_expedited
-    and now.stage == was.stage
-}
-
 // ## Caseworkers
-
-// The order, stated on requests so that it doesn't rely on `place_of`.
-pub spec fn goes_before(a: Request, b: Request) -> Bool {
-  a_date = a.perfected else return false
-  b_date = b.perfected else return false
-  (not a.is_expedited, a_date, a.number) < (not b.is_expedited, b_date, b.number)
-}
 
 pub fn Office.has_room(self, caseworker: Caseworker) -> Bool {
   claim result == (count_held_by(@requests, caseworker) < most_for(caseworker))
@@ -420,14 +306,6 @@ pub fn Office.release(edit self, number: Number, name: Name?) -> Request {
   holder = @find(number).holder() else fail Refusal.unheld
   if holder.given_name() != name { fail Refusal.unheld }
   @hand_back(holder, number)
-}
-
-pub spec fn is_held_under(request: Request, name: Name?) -> Bool {
-  match request.holder() {
-    some(:named(holder)) => name == holder
-    some(:unnamed(_)) => name is none
-    none => false
-  }
 }
 
 pub fn Office.list_held(self, track: Track, after: Number) -> Listing {
@@ -550,14 +428,6 @@ fn Office.store(edit self, request: Request) -> Request {
   request
 }
 
-spec fn queued_in(request: Request?, track: Track) -> Int {
-  if request is some(known) and known.is_queued_in(track) { 1 } else { 0 }
-}
-
-spec fn held_in(request: Request?, track: Track) -> Int {
-  if request is some(known) and known.is_held_in(track) { 1 } else { 0 }
-}
-
 fn Office.queue(self, track: Track) -> edit Queue {
   match track {
     :simple => @simple
@@ -582,9 +452,70 @@ fn place_of(request: Request) -> Place? {
   }
 }
 
+// ## The terms of those claims
+
 // Whether `after` has this request, and all of the others just as they were in `before`.
 pub spec fn changed_only(before: Office, after: Office, request: Request) -> Bool {
   after.requests.get(request.number) == request and every other: Number {
     other == request.number or after.requests.get(other) == before.requests.get(other)
   }
+}
+
+// A request never changes track, loses its perfected date or its priority, passes straight from one
+// caseworker to another, is finished without being held, or comes back once it's finished.
+pub spec fn is_unharmed(was: Request, now: Request) -> Bool {
+  now.track() == was.track()
+    and (was.perfected is none or now.perfected is not none)
+    and (now.is_expedited or not was.is_expedited)
+    and match now.stage {
+      :incomplete => was.stage is :incomplete
+      :queued => was.stage is not :finished
+      :held(_) => was.stage is :queued or was.stage == now.stage
+      :finished => was.stage is :held(_) | :finished
+    }
+}
+
+pub spec fn keeps_dates(was: Request, now: Request) -> Bool {
+  now.received == was.received and (was.perfected is none or now.perfected == was.perfected)
+}
+
+// Whether `now` has that date in that field, and is otherwise just as it was.
+pub spec fn is_corrected(was: Request, field: DateField, date: Date, now: Request) -> Bool {
+  now.received == (if field is :received { date } else { was.received })
+    and now.perfected == (if field is :perfected { date } else { was.perfected })
+    and (now.number, now.pages, now.offices) == (was.number, was.pages, was.offices)
+    and now.subject == was.subject
+    and now.is_expedited == was.is_expedited
+    and now.stage == was.stage
+}
+
+// The order, stated on requests so that it doesn't rely on `place_of`.
+pub spec fn goes_before(a: Request, b: Request) -> Bool {
+  a_date = a.perfected else return false
+  b_date = b.perfected else return false
+  (not a.is_expedited, a_date, a.number) < (not b.is_expedited, b_date, b.number)
+}
+
+pub spec fn is_held_under(request: Request, name: Name?) -> Bool {
+  match request.holder() {
+    some(:named(holder)) => name == holder
+    some(:unnamed(_)) => name is none
+    none => false
+  }
+}
+
+pub spec fn most_for(caseworker: Caseworker) -> Int {
+  if caseworker is :unnamed(_) { 1 } else { 10 }
+}
+
+pub spec fn count_held_by(requests: Map<Number, Request>, caseworker: Caseworker) -> Int {
+  requests.values().count(request => request.holder() == caseworker)
+}
+
+spec fn queued_in(request: Request?, track: Track) -> Int {
+  if request is some(known) and known.is_queued_in(track) { 1 } else { 0 }
+}
+
+spec fn held_in(request: Request?, track: Track) -> Int {
+  if request is some(known) and known.is_held_in(track) { 1 } else { 0 }
 }
