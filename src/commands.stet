@@ -81,7 +81,7 @@ fn give_name(edit sender: Sender, name: Name) -> Text {
   if sender.name is some(given) and given != name { fail Refusal.named }
 
   // Under a name, they could no longer finish a request that they took without one.
-  if sender.name is none and engine.count_held(sender.caseworker()) > 0 { fail Refusal.holding }
+  if sender.name is none and engine.caseload_size(sender.caseworker()) > 0 { fail Refusal.holding }
 
   numbers = engine.caseload(name)
   sender.name = name

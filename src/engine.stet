@@ -53,8 +53,8 @@ pub fn list_held(track: Track, after: Number) -> Listing {
   found
 }
 
-pub fn count_held(caseworker: Caseworker) -> Size {
-  :count_held(found) = look_up(:count_held(caseworker)) else panic(mismatch)
+pub fn caseload_size(caseworker: Caseworker) -> Size {
+  :caseload_size(found) = look_up(:caseload_size(caseworker)) else panic(mismatch)
   found
 }
 

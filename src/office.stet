@@ -48,9 +48,7 @@ pub type Office {
         and place_of(request) == place
     }
   }
-  claim every track: Track {
-    @queue(track).length() == @requests.values().count(request => request.is_queued_in(track))
-  }
+  claim every track: Track { @queue(track).length() == count_queued_in(@requests, track) }
 
   // A request's stage names its one holder, and `caseloads` is an index of those.
   claim every number, request in @requests {
@@ -77,9 +75,7 @@ pub type Office {
       @requests.get(number) is some(request) and request.is_held_in(track)
     }
   }
-  claim every track: Track {
-    @roster(track).count() == @requests.values().count(request => request.is_held_in(track))
-  }
+  claim every track: Track { @roster(track).count() == count_held_in(@requests, track) }
 
   // Whatever is done, no request is lost or comes to any harm.
   claim every pub method except [restore] {
@@ -267,7 +263,7 @@ pub fn Office.length(self, track: Track) -> Size { @queue(track).length() }
 pub fn Office.total_held(self) -> Int { @held_simple.count() + @held_complex.count() }
 
 pub fn Office.report(self, track: Track) -> Report {
-  claim result.length == @requests.values().count(request => request.is_queued_in(track))
+  claim result.length == count_queued_in(@requests, track)
 
   // The oldest is really in the queue, and nothing there was perfected earlier.
   claim if result.oldest is some(oldest) {
@@ -309,7 +305,7 @@ pub fn Office.release(edit self, number: Number, name: Name?) -> Request {
 }
 
 pub fn Office.list_held(self, track: Track, after: Number) -> Listing {
-  claim result.count == @requests.values().count(request => request.is_held_in(track))
+  claim result.count == count_held_in(@requests, track)
 
   // Each that it lists is held in that track, by that caseworker and since that day.
   claim every (number, hold) in result.page {
@@ -398,30 +394,30 @@ fn Office.store(edit self, request: Request) -> Request {
   spec replaced = (old @requests).get(request.number)
   prove every track: Track {
     @queue(track).length() - (old self).queue(track).length()
-      == queued_in(request, track) - queued_in(replaced, track)
+      == one_if_queued_in(request, track) - one_if_queued_in(replaced, track)
   } by {
     cases track
   }
 
   prove every track: Track {
     @roster(track).count() - (old self).roster(track).count()
-      == held_in(request, track) - held_in(replaced, track)
+      == one_if_held_in(request, track) - one_if_held_in(replaced, track)
   } by {
     cases track
   }
 
   prove every track: Track {
-    @requests.values().count(other => other.is_queued_in(track))
-      == (old @requests).values().count(other => other.is_queued_in(track))
-        + queued_in(request, track)
-        - queued_in(replaced, track)
+    count_queued_in(@requests, track)
+      == count_queued_in(old @requests, track)
+        + one_if_queued_in(request, track)
+        - one_if_queued_in(replaced, track)
   }
 
   prove every track: Track {
-    @requests.values().count(other => other.is_held_in(track))
-      == (old @requests).values().count(other => other.is_held_in(track))
-        + held_in(request, track)
-        - held_in(replaced, track)
+    count_held_in(@requests, track)
+      == count_held_in(old @requests, track)
+        + one_if_held_in(request, track)
+        - one_if_held_in(replaced, track)
   }
 
   @last_number = max(@last_number, request.number)
@@ -508,14 +504,22 @@ pub spec fn most_for(caseworker: Caseworker) -> Int {
   if caseworker is :unnamed(_) { 1 } else { 10 }
 }
 
+pub spec fn count_queued_in(requests: Map<Number, Request>, track: Track) -> Int {
+  requests.values().count(request => request.is_queued_in(track))
+}
+
+pub spec fn count_held_in(requests: Map<Number, Request>, track: Track) -> Int {
+  requests.values().count(request => request.is_held_in(track))
+}
+
 pub spec fn count_held_by(requests: Map<Number, Request>, caseworker: Caseworker) -> Int {
   requests.values().count(request => request.holder() == caseworker)
 }
 
-spec fn queued_in(request: Request?, track: Track) -> Int {
+spec fn one_if_queued_in(request: Request?, track: Track) -> Int {
   if request is some(known) and known.is_queued_in(track) { 1 } else { 0 }
 }
 
-spec fn held_in(request: Request?, track: Track) -> Int {
+spec fn one_if_held_in(request: Request?, track: Track) -> Int {
   if request is some(known) and known.is_held_in(track) { 1 } else { 0 }
 }

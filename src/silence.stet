@@ -31,5 +31,5 @@ pub fn wait_for_input(edit connection: listener.Connection, sender: Sender, limi
 
 // A holder's silence is excused, and so is anyone's while the engine can't say what they hold.
 pub fn is_excused(sender: Sender) -> Bool {
-  (engine.count_held(sender.caseworker()) > 0) catch _ { true }
+  (engine.caseload_size(sender.caseworker()) > 0) catch _ { true }
 }

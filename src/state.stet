@@ -10,8 +10,8 @@ import time { Date }
 import server/state_machine
 import ./memory
 import ./office {
-  Listing, Office, Refusal, Report, changed_only, count_held_by, goes_before, is_corrected,
-  is_held_under, is_unharmed, keeps_dates, most_for,
+  Listing, Office, Refusal, Report, changed_only, count_held_by, count_held_in, count_queued_in,
+  goes_before, is_corrected, is_held_under, is_unharmed, keeps_dates, most_for,
 }
 import ./request {
   Caseworker, ConnectionId, DateField, Hold, Intake, Name, Number, Request, Sender, Track,
@@ -39,7 +39,7 @@ pub type Query =
   | request(Number)
   | report(Track)
   | held(Track, after: Number)
-  | count_held(Caseworker)
+  | caseload_size(Caseworker)
   | caseload(Name)
   | unnamed_holds
   | lengths
@@ -48,7 +48,7 @@ pub type Finding =
   | request(Request?)
   | report(Report)
   | held(Listing)
-  | count_held(Size)
+  | caseload_size(Size)
   | caseload(List<Number>)
   | unnamed_holds(Map<ConnectionId, Number>)
   | lengths(Lengths)
@@ -142,8 +142,8 @@ pub fn State.look_up(self, query: Query) -> Finding {
     :request(number) => result is :request(found) and found == @office.requests.get(number)
     :report(track) => result is :report(found) and found == @office.report(track)
     :held(track, after) => result is :held(found) and found == @office.list_held(track, after)
-    :count_held(caseworker) =>
-      result is :count_held(found) and found == count_held_by(@office.requests, caseworker)
+    :caseload_size(caseworker) =>
+      result is :caseload_size(found) and found == count_held_by(@office.requests, caseworker)
     :caseload(name) => result is :caseload(found)
       and found.is_sorted()
       and found.size == count_held_by(@office.requests, :named(name))
@@ -156,9 +156,10 @@ pub fn State.look_up(self, query: Query) -> Finding {
           == (@office.requests.get(number)?.holder() == :unnamed(connection))
       }
     :lengths => result is :lengths(found)
-      and found.simple == count_queued(@office, :simple)
-      and found.complex == count_queued(@office, :complex)
-      and found.held == count_held(@office, :simple) + count_held(@office, :complex)
+      and found.simple == count_queued_in(@office.requests, :simple)
+      and found.complex == count_queued_in(@office.requests, :complex)
+      and found.held
+        == count_held_in(@office.requests, :simple) + count_held_in(@office.requests, :complex)
       and found.commands_run == @commands_run
   }
 
@@ -171,7 +172,7 @@ pub fn State.look_up(self, query: Query) -> Finding {
     :request(number) => :request(@office.requests.get(number))
     :report(track) => :report(@office.report(track))
     :held(track, after) => :held(@office.list_held(track, after))
-    :count_held(caseworker) => :count_held(@office.caseloads.count(caseworker))
+    :caseload_size(caseworker) => :caseload_size(@office.caseloads.count(caseworker))
     :caseload(name) => :caseload(@office.caseloads.of(name))
     :unnamed_holds => :unnamed_holds(@office.caseloads.unnamed)
     :lengths => :lengths(Lengths {
@@ -277,12 +278,4 @@ spec fn is_held_by(request: Request, sender: Sender) -> Bool {
     some(:unnamed(connection)) => sender.name is none and sender.connection == connection
     none => false
   }
-}
-
-spec fn count_queued(office: Office, track: Track) -> Int {
-  office.requests.values().count(request => request.is_queued_in(track))
-}
-
-spec fn count_held(office: Office, track: Track) -> Int {
-  office.requests.values().count(request => request.is_held_in(track))
 }

@@ -52,7 +52,7 @@ fn try_from_doorway(socket: net.ConnId, sender: Sender, track: Track, time_zone:
 
   // Tell them now, and not after a wait that could only end in this refusal.
   caseworker = sender.caseworker()
-  if engine.count_held(caseworker) >= caseworker.limit() { return :refused(:holding) }
+  if engine.caseload_size(caseworker) >= caseworker.limit() { return :refused(:holding) }
 
   ticket.wait_for_turn()
   lobby.wait_for_sweep()  // A queue isn't empty if an abandoned request is on its way back.
