@@ -154,7 +154,6 @@ pub fn Office.expedite(edit self, number: Number) -> Request {
 
   request = @find(number)
   if request.stage is :finished { fail Refusal.finished }
-  @queue(request.track()).note_move()
   @store(Request { ..request, is_expedited: true })
 }
 
@@ -182,7 +181,6 @@ pub fn Office.correct(edit self, number: Number, field: DateField, date: Date) -
     :perfected => {
       if request.perfected is none { fail Refusal.incomplete }
       if date < request.received { fail Refusal.early }
-      @queue(request.track()).note_move()
       @store(Request { ..request, perfected: date })
     }
   }
@@ -365,7 +363,12 @@ fn Office.store(edit self, request: Request) -> Request {
   claim result == request and changed_only(old self, self, request)
 
   if @requests.put(request.number, request) is some(was) {
-    if place_of(was) is some(place) { @queue(was.track()).remove(place) }
+    if place_of(was) is some(place) {
+      // A move within a queue leaves a gap in its memory, so the queue has to know of each one.
+      if place_of(request) is some(next) and next != place { @queue(was.track()).note_move() }
+      @queue(was.track()).remove(place)
+    }
+
     if was.holder() is some(caseworker) {
       @caseloads.remove(caseworker, was.number)
       @roster(was.track()).remove(was.number)

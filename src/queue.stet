@@ -69,8 +69,11 @@ pub fn Queue.note_move(edit self) {
   claim every place: Place { @has(place) == (old self).has(place) }
   claim @length() == (old self).length()
 
-  @moves += 1
-  if @moves <= @length() / 8 { return }
+  if @moves < @length() / 8 {
+    @moves += 1
+    return
+  }
+
   @moves = 0
   repack(edit @expedited)
   repack(edit @standard)
