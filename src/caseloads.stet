@@ -12,7 +12,7 @@ pub type Caseloads {
   // These are kept apart, since each sweep copies them, and there's one for a connection at most.
   pub readonly unnamed: Map<ConnectionId, Number> = Map(),
 
-  // There's no limit on names. A Map would double as it grew, which full memory has no room for.
+  // There's no limit on names. A Map would double as it grew, which full memory can't afford.
   named: SortedMap<Name, Set<Number>> = SortedMap.new(),
 }
   claim @named.is_valid()

@@ -12,7 +12,7 @@ import ./state { Lengths }
 
 const sweep_changed = tasks.Notify.new()
 
-pub shared port Lobby = Room {
+pub shared port Lobby = LobbyState {
   arrive,
   depart,
   is_present,
@@ -33,7 +33,7 @@ pub shared port Lobby = Room {
 // A sweep returns every abandoned request to its queue. Nothing may be taken unless it's done.
 pub type SweepStatus = due | running | failed | done
 
-pub type Room {
+pub type LobbyState {
   present: Set<ConnectionId> = Set(),
 
   // Those present who have ever tried to take a request without a name, and so may abandon one.
@@ -68,15 +68,15 @@ pub type Room {
   // The waiters never go by an earlier reading than one that they've had.
   claim every method { @lengths.commands_run >= old @lengths.commands_run }
 
-pub fn Room.new() -> Room {
+pub fn LobbyState.new() -> LobbyState {
   claim result.sweep is :due
 
-  Room {}
+  LobbyState {}
 }
 
 // ## Waiting
 
-fn Room.note_lengths(edit self, lengths: Lengths) {
+fn LobbyState.note_lengths(edit self, lengths: Lengths) {
   claim @lengths
     == if lengths.commands_run >= old @lengths.commands_run { lengths } else { old @lengths }
 
@@ -86,29 +86,29 @@ fn Room.note_lengths(edit self, lengths: Lengths) {
   for track in Track.all { @lineups.of(track).wake(@available(track)) }
 }
 
-fn Room.latest_lengths(self) -> Lengths { @lengths }
+fn LobbyState.latest_lengths(self) -> Lengths { @lengths }
 
-fn Room.enter_doorway(edit self, connection: ConnectionId, track: Track) {
+fn LobbyState.enter_doorway(edit self, connection: ConnectionId, track: Track) {
   @lineups.of(track).enter_doorway(connection)
 }
 
-fn Room.leave_doorway(edit self, connection: ConnectionId, track: Track) {
+fn LobbyState.leave_doorway(edit self, connection: ConnectionId, track: Track) {
   @lineups.of(track).leave_doorway(connection)
 }
 
-fn Room.is_turn_of(self, connection: ConnectionId, track: Track) -> Bool {
+fn LobbyState.is_turn_of(self, connection: ConnectionId, track: Track) -> Bool {
   @lineups.of(track).is_turn_of(connection, @available(track))
 }
 
-fn Room.has_spare_request(self, track: Track) -> Bool {
+fn LobbyState.has_spare_request(self, track: Track) -> Bool {
   @lineups.of(track).has_spare(1, @available(track))
 }
 
-fn Room.answer_waiter(edit self, track: Track, query: waiters.Query) -> waiters.Reply {
+fn LobbyState.answer_waiter(edit self, track: Track, query: waiters.Query) -> waiters.Reply {
   @lineups.of(track).answer(query, @available(track))
 }
 
-fn Room.available(self, track: Track) -> Size {
+fn LobbyState.available(self, track: Track) -> Size {
   match track {
     :simple => @lengths.simple
     :complex => @lengths.complex
@@ -131,19 +131,19 @@ pub fn Ticket.wait_for_turn(self) {
 
 // ## Coming and going
 
-fn Room.arrive(edit self, connection: ConnectionId) {
+fn LobbyState.arrive(edit self, connection: ConnectionId) {
   claim @present.has(connection)
 
   @present.add(connection)
 }
 
-fn Room.note_taker(edit self, connection: ConnectionId) {
+fn LobbyState.note_taker(edit self, connection: ConnectionId) {
   claim @takers.has(connection)
 
   @takers.add(connection)
 }
 
-fn Room.depart(edit self, connection: ConnectionId) {
+fn LobbyState.depart(edit self, connection: ConnectionId) {
   claim not @present.has(connection) and not @takers.has(connection)
   claim every other in old @present { other == connection or @present.has(other) }
 
@@ -151,7 +151,7 @@ fn Room.depart(edit self, connection: ConnectionId) {
   if @takers.swap_remove(connection) { set_status(edit @sweep, :due) }
 }
 
-fn Room.is_present(self, connection: ConnectionId) -> Bool { @present.has(connection) }
+fn LobbyState.is_present(self, connection: ConnectionId) -> Bool { @present.has(connection) }
 
 // However a connection ends, even in a panic, its Visit is dropped, and that runs the cleanup.
 pub unique type Visit { pub readonly connection: ConnectionId } cleanup Lobby.depart(connection)
@@ -164,19 +164,19 @@ pub fn begin_visit() -> Visit {
 
 // ## Sweeps
 
-fn Room.sweep_status(self) -> SweepStatus {
+fn LobbyState.sweep_status(self) -> SweepStatus {
   claim result == @sweep
 
   @sweep
 }
 
 // A routine sweep, which no departure called for, holds nobody up.
-fn Room.begin_sweep(edit self) {
+fn LobbyState.begin_sweep(edit self) {
   if @sweep is not :done { set_status(edit @sweep, :running) }
 }
 
 // If a taker left partway through, the sweep may have missed their request, so another stays due.
-fn Room.end_sweep(edit self, is_saved: Bool) {
+fn LobbyState.end_sweep(edit self, is_saved: Bool) {
   claim (@sweep is :done) == (old @sweep is :done or (old @sweep is :running and is_saved))
 
   if @sweep is :running {
@@ -184,7 +184,7 @@ fn Room.end_sweep(edit self, is_saved: Bool) {
   }
 }
 
-fn Room.retry_sweep(edit self) {
+fn LobbyState.retry_sweep(edit self) {
   if @sweep is :failed { set_status(edit @sweep, :due) }
 }
 

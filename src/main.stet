@@ -9,7 +9,7 @@ import zone { Zone }
 import server/listener
 import server/state_machine
 import ./engine { Engine }
-import ./lobby { Lobby, Room }
+import ./lobby { Lobby, LobbyState }
 import ./memory
 import ./sweeps
 import ./talk
@@ -25,7 +25,7 @@ fn main() {
   options = cli.read<Options>("caseworker-queue")
   folder: Path = options.data?.path() else "data"
   time_zone = zone.local(system.time_zone())
-  with Engine = state_machine.new(), Lobby = Room() {
+  with Engine = state_machine.new(), Lobby = LobbyState() {
     engine.run(folder, () => serve(options.listen, time_zone))
   }
 }

@@ -188,14 +188,14 @@ pub fn Office.correct(edit self, number: Number, field: DateField, date: Date) -
 
 // ## Caseworkers
 
-pub fn Office.has_room(self, caseworker: Caseworker) -> Bool {
+pub fn Office.is_under_limit(self, caseworker: Caseworker) -> Bool {
   claim result == (count_held_by(@requests, caseworker) < most_for(caseworker))
 
   @caseloads.count(caseworker) < caseworker.limit()
 }
 
 pub fn Office.take_next(edit self, hold: Hold, track: Track) -> Request {
-  // A caseworker with room always gets a request if the track has one.
+  // A caseworker who's under their limit always gets a request if the track has one.
   claim succeeds
     == (count_held_by(old @requests, hold.caseworker) < most_for(hold.caseworker)
       and any _, request in old @requests { request.is_queued_in(track) })
@@ -214,7 +214,7 @@ pub fn Office.take_next(edit self, hold: Hold, track: Track) -> Request {
     }
   }
 
-  if not @has_room(hold.caseworker) { fail Refusal.holding }
+  if not @is_under_limit(hold.caseworker) { fail Refusal.holding }
   first = @queue(track).first() else fail Refusal.empty
   prove every _, other in @requests {
     if other.is_queued_in(track) and other.number != first.number {
@@ -357,7 +357,7 @@ fn Office.find(self, number: Number) -> Request { @requests.get(number) else fai
 // Adds or replaces a request, and returns it. Every change goes through here.
 fn Office.store(edit self, request: Request) -> Request {
   proved require if request.holder() is some(caseworker) {
-    @has_room(caseworker) or @requests.get(request.number)?.holder() == caseworker
+    @is_under_limit(caseworker) or @requests.get(request.number)?.holder() == caseworker
   }
 
   claim result == request and changed_only(old self, self, request)

@@ -47,7 +47,7 @@ pub Hold is Bytes {
   fn upgrade(take old: ConnectionId) -> Hold { Hold { caseworker: :unnamed(old), taken: none } }
 }
 
-// A Hold is boxed so that it takes no room in the many requests that aren't held.
+// A Hold is boxed so that it takes no memory in the many requests that aren't held.
 pub type Stage = incomplete | queued | held(Box<Hold>) | finished
 
 // The dates that a clerk can correct.

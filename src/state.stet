@@ -69,7 +69,7 @@ pub State is state_machine.InRows {
     match row {
       :commands_run(count) => @commands_run = count
       :request(request) => {
-        if request.holder() is some(caseworker) and not @office.has_room(caseworker) {
+        if request.holder() is some(caseworker) and not @office.is_under_limit(caseworker) {
           panic("in a snapshot, no caseworker holds more than they may")
         }
 
@@ -204,7 +204,7 @@ spec fn refusal_of(office: Office, command: Command) -> Refusal? {
       if was.stage is :finished { :finished } else { none }
     }
     :take_next(hold, track) => {
-      if is_full(office, hold.caseworker) { return :holding }
+      if is_at_limit(office, hold.caseworker) { return :holding }
       if any _, request in office.requests { request.is_queued_in(track) } { none } else { :empty }
     }
     :finish(sender, number) | :hand_back(sender, number) => {
@@ -268,7 +268,7 @@ spec fn entries_for(request: Request?) -> Int {
   if kept.stage is :queued | :held(_) { 2 } else { 1 }
 }
 
-spec fn is_full(office: Office, caseworker: Caseworker) -> Bool {
+spec fn is_at_limit(office: Office, caseworker: Caseworker) -> Bool {
   count_held_by(office.requests, caseworker) >= most_for(caseworker)
 }
 

@@ -5,7 +5,7 @@ import system { FakeDisk }
 import test_peers { Client, Step, with_peers }
 import server/state_machine
 import ./engine { Engine }
-import ./lobby { Room }
+import ./lobby { LobbyState }
 import ./sweeps
 
 const port = 8090
@@ -14,7 +14,7 @@ const max_connections = 10  // That's all that the simulated machine's file desc
 with fake_net,
   Fs, Disk, FileInfo, FileControl = FakeDisk.new(),
   Engine = state_machine.new(),
-  Lobby = Room()
+  Lobby = LobbyState()
 
 data Heard { at_ms: Int, peer: Text, reply: Text }
 
@@ -134,7 +134,7 @@ test "a caseworker who asks just as a holder leaves gets that request, and not a
     == ["2 ann: OK 1 simple standard held", "3 bo: ERR missing", "15 bo: OK 1 simple standard held"]
 }
 
-test "a full server tells a newcomer that it's busy, and drops no holder or waiter to make room" {
+test "a full server tells a newcomer that it's busy, and drops no holder or waiter for them" {
   holder = client("ann", 200, "TAKE simple", [say(40_000, "RETURN 1")])
   waiting = List.filled_by(max_connections - 2, i => client("waiter-{i}", 300 + i, "TAKE simple"))
   expect transcript(
@@ -148,7 +148,7 @@ test "a full server tells a newcomer that it's busy, and drops no holder or wait
     ]
 }
 
-test "a full server drops no holder to make room, however slowly they type" {
+test "a full server drops no holder for a newcomer, however slowly they type" {
   pieces: List<Text> = each(["TURN 1\n"], ["T", "U", "R", "N 1\n"])
   typing = pieces.map(piece => test_peers.send(80_000 / pieces.size, piece))
   holder = client("ann", 200, "TAKE simple", [test_peers.send(100, "RE")] + typing)

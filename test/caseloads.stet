@@ -59,7 +59,7 @@ fn take_until_full(port: net.Port, each_takes: Size) -> List<Held> {
   while not is_full {
     name = "n{held.size.zero_pad(31)}"
     visit(port, worker => {
-      // A small server has no room for a newcomer until it has noticed that the last have gone.
+      // A small server takes no newcomer until it has noticed that the last have gone.
       greeting = ask(edit worker, "NAME {name}")
       if greeting == "ERR busy" { return }
       check(greeting, "OK name={name} holds=-")

@@ -30,7 +30,7 @@ fn check_crowd(port: net.Port, crowd: Crowd) {
 
     var clients = List<Client>()
     while clients.size < max_crowd and join(port, crowd) is some(client) { clients.push(client) }
-    if clients.size < 30 { panic("there was room for only {clients.size} clients") }
+    if clients.size < 30 { panic("it let in only {clients.size} clients") }
     _ = tasks.sleep(1s)
 
     if crowd.reply is some(reply) {

@@ -7,7 +7,7 @@ import ./harness { ask, check, free_port, visit, work_until_empty }
 
 const team_size = 12
 
-// The requests' table grows in steps, so the room that's left depends on the limit.
+// The requests' table grows in steps, so the memory that's left depends on the limit.
 table Trial          | memory: Setting | perfected: Str {
   incomplete         | "17M"           | "-"
   queued             | "17M"           | "2026-01-03"

@@ -7,7 +7,7 @@ import ./harness { Team, ask, check, free_port, start_limited, stop_server, visi
 const team_size = 20
 const entry = "ENTER 2026-01-01 - 5 0 Maps"
 
-// How much room is left when ENTER is first refused depends on the limit, and it's least at 30M.
+// The memory that's left when ENTER is first refused depends on the limit, and it's least at 30M.
 const memory_limits: List<Setting> = ["32M", "30M"]
 
 fn main() {

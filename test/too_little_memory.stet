@@ -13,19 +13,16 @@ const too_little: List<Setting> = ["32M", "24M"]
 const enough: List<Setting> = ["40M", "48M", "64M"]
 
 // Each of these fills 32M, and then each limit up to that is tried.
-const sweeps: List<(Text, Size)> = [
-  ("ENTER 2026-01-01 2026-01-02 5 0 ", 4),
-  ("ENTER 2026-01-01 2026-01-02 5 0 ", 4_000),
-  ("ENTER 2026-01-01 - 5 0 ", 4),
-]
+table Trial      | perfected: Str | subject_size: Size {
+  short_subjects | "2026-01-02"   | 4
+  long_subjects  | "2026-01-02"   | 4_000
+  incomplete     | "-"            | 4
+}
 
 fn main() {
   _ = tasks.all(
     () => check_restarts(free_port(0)),
-    () => tasks.map_index(sweeps.size, i => {
-      (start, subject_size) = sweeps[i]
-      check_each_limit(free_port(i + 1), start + "x".repeat(subject_size))
-    }),
+    () => tasks.map(Trial.all, trial => check_each_limit(free_port(Int(trial) + 1), trial)),
   )
 }
 
@@ -47,15 +44,16 @@ fn check_restarts(port: net.Port) {
   }
 
   for memory in enough {
-    roomy = start_limited(port, memory)
+    server = start_limited(port, memory)
     visit(port, boss => check(ask(edit boss, "REPORT simple"), "OK length={entered} "))
-    stop_server(roomy)
+    stop_server(server)
   }
 }
 
 // Wherever it listens, it answers. At the lowest such limit, it goes on answering while commands
-// use up what little room it has.
-fn check_each_limit(port: net.Port, entry: Str) {
+// use up what little memory it has.
+fn check_each_limit(port: net.Port, trial: Trial) {
+  entry = "ENTER 2026-01-01 {trial.perfected} 5 0 {"x".repeat(trial.subject_size)}"
   numbers = fill(port, "32M", entry)
   var is_lowest = true
   for kilobytes in 16_384..=32_768 by 256 {

@@ -51,7 +51,7 @@ test "after a restart, nobody can connect until an unnamed holder's request is b
 
 // ## On a bad disk
 
-test "a request that's abandoned while the disk is full goes back once there's room" {
+test "a request that's abandoned while the disk is full goes back once it can be saved" {
   with_server(() => {
     enter("2027-02-01")
     expect ask("ann", "TAKE simple") == "OK 1 simple standard held"
@@ -78,7 +78,7 @@ test "until an abandoned request can be saved, nobody gets a later one or hears 
       start([])
     }
 
-    wait(20s + 250ms * each(0..4))  // Room is made at each point between two of the server's tries.
+    wait(20s + 250ms * each(0..4))  // The disk recovers at each point between two sweeps.
     expect ask("bo", "TAKE simple") == "ERR unavailable"
     set_disk_fault(:ok)
     expect ask("bo", "TAKE simple 0") == "OK 1 simple standard held"

@@ -6,12 +6,12 @@ import ./helpers { ask, receive, with_server }
 
 with scenarios
 
-// The model, with who is connected, who has had an OK and who is waiting in line.
+// The model, with who is connected, who has had an OK and who is waiting.
 type Floor {
   model: Model = Model {},
   connected: Set<Worker> = Set(),
   had_ok: Set<Worker> = Set(),
-  line: List<(Worker, Track)> = [],
+  waiting: List<(Worker, Track)> = [],
 }
 
 test "the server agrees with the model, as caseworkers wait and leave and it restarts" (
@@ -38,7 +38,7 @@ test "the server agrees with the model, as caseworkers wait and leave and it res
         else => floor.send(step)
       }
 
-      floor.serve_line()
+      floor.serve_waiters()
       for track in Track.all {
         expect ask("clerk", "REPORT {track.name}") == report_on(floor.model.queue(track))
         expect ask("clerk", "HELD {track.name}") == listing_of(floor.model.held(track))
@@ -50,7 +50,8 @@ test "the server agrees with the model, as caseworkers wait and leave and it res
 fn Floor.send(edit self, step: Step) {
   (sender, line) = line_for(step)
   if sender is some(worker) {
-    if @line.any(((waiter, _)) => waiter == worker) { return }  // It would only run after the wait.
+    // It would only run after the wait.
+    if @waiting.any(((waiter, _)) => waiter == worker) { return }
     @connected.add(worker)
   }
 
@@ -70,7 +71,7 @@ fn Floor.send(edit self, step: Step) {
     if reply.starts_with("OK ") { @had_ok.add(worker) }
   } else if step is :take_next(worker, track) and not @model.is_full(worker) {
     expect reply == ""
-    @line.push((worker, track))
+    @waiting.push((worker, track))
   } else if step is :correct_received(number, _) | :correct_perfected(number, _) {
     expect reply == refusal_to_correct(@model.files.get(number - 1))
   } else {
@@ -82,19 +83,19 @@ fn Floor.send(edit self, step: Step) {
 fn Floor.leave(edit self, worker: Worker) {
   if @connected.swap_remove(worker) { close("worker-{worker}") }
   @had_ok.swap_remove(worker)
-  @line.retain(((waiter, _)) => waiter != worker)
+  @waiting.retain(((waiter, _)) => waiter != worker)
   _ = @model.apply(:leave(worker))
 }
 
-fn Floor.serve_line(edit self) {
-  for (worker, track) in replace(edit @line, []) {
+fn Floor.serve_waiters(edit self) {
+  for (worker, track) in replace(edit @waiting, []) {
     if @model.apply(:take_next(worker, track)) is some(number) {
       expect receive("worker-{worker}") == confirmation(@model.files[number - 1])
       @had_ok.add(worker)
     } else if not @model.queue(track).is_empty() {
       expect receive("worker-{worker}") == "ERR holding"
     } else {
-      @line.push((worker, track))
+      @waiting.push((worker, track))
     }
   }
 }

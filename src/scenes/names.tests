@@ -118,7 +118,7 @@ test "a waiter whose caseworker has reached ten is refused at its turn, and the 
   })
 }
 
-test "a waiter keeps its place if its caseworker has room again by its turn" {
+test "a waiter keeps its place if its caseworker is under the limit again by its turn" {
   with_server(() => {
     for connection in ["ann", "laptop"] { give_name(connection, "ann") }
     enter_and_take("ann", 9)

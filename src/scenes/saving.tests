@@ -6,7 +6,7 @@ import server/scenarios {
 }
 import server/state_machine
 import ../engine { Engine }
-import ../lobby { Lobby, Room }
+import ../lobby { Lobby, LobbyState }
 import ../request { Intake }
 import ./helpers {
   ask, brief, enter, expect_matches, give_name, send, set_date, with_server, with_stopped_server,
@@ -102,7 +102,7 @@ test "whatever fails while a snapshot is saved or loaded, the office is as it wa
 
 // It saves requests as a build with no earliest date did, by giving them straight to the engine.
 fn save_mistyped_request() {
-  with Engine = state_machine.new(), Lobby = Room() {
+  with Engine = state_machine.new(), Lobby = LobbyState() {
     engine.run("data", () => {
       for (year, subject) in [(2026, "Maps"), (226, "Deeds")] {
         (received, perfected) = (Date { year, month: 12, day: 1 }, Date { year, month: 12, day: 4 })

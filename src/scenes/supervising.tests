@@ -73,7 +73,7 @@ test "HELD lists 50 requests at a time" {
   })
 }
 
-test "a released request goes back to its place, and its holder is told nothing and has room" {
+test "a released request goes back to its place, and its holder isn't told and may take another" {
   with_server(() => {
     (name, count) = each(("-", 1), ("ann", 10))
     if name != "-" { give_name("ann", name) }
